@@ -1,0 +1,21 @@
+# Notes
+
+## Open questions about the spec
+- **What should an edition print where its base copy is lost?** It borrows the first surviving
+  copy's words, in ⟨ ⟩, and a note says whose they are. A bare gap would leave the other copies'
+  disagreements with no words to locate them.
+- **What is a line?** A line as the editor typed it, so that its number is the same whichever copy
+  is the base. Nothing is wrapped.
+- **May one place lie inside another, or a copy break off inside a place or a word?** No. The editor
+  splits the place in two, or marks the loss before the word.
+
+## Rules that must always hold
+1. Every copy has exactly one reading at each place where it survives. A text that gives it none,
+   or two, is refused.
+2. A copy with missing pages is never counted as agreeing or as omitting words.
+3. A recovered copy has its own words, all of them and in order, and shows where it's lost.
+4. The notes give every disagreement and invent none: from the edition and its notes, a reader can
+   rebuild each copy.
+5. A note about a word repeated on its line says which occurrence it means.
+6. An edition has its base copy's words wherever that survives, and never passes off another copy's
+   words as the base's.
