@@ -1,0 +1,65 @@
+// Splits wording into words and punctuation, and puts it together again.
+import unicode
+
+// Punctuation remembers which neighbors it touched, so that it's spaced properly whichever words a
+// copy has beside it.
+pub type Kind = word | punctuation(touches_left: Bool, touches_right: Bool)
+
+pub data Token { text: Text, kind: Kind = :word }
+
+// Stands for whatever was on pages that are lost.
+pub const gap = Token { text: "⟨***⟩" }
+
+pub fn Token.is_word(self) -> Bool { @kind is :word }
+
+// Two tokens with the same key are, to a reader, occurrences of the same word.
+pub fn Token.key(self) -> Text { unicode.fold_simple(unicode.nfc(@text)) }
+
+// Defined by what it leaves out, so that accents and a font's private signs count as letters.
+fn is_word_char(c: Char) -> Bool { not c.is_space() and not unicode.is_punctuation_or_symbol(c) }
+
+// Punctuation belongs to a word when it's inside one, as in "king's", "d(omi)ni" and "1,000".
+fn is_in_word(chars: [Char], at: Size) -> Bool {
+  if is_word_char(chars[at]) { return true }
+  before = chars.get(at - 1) else return false
+  after = chars.get(at + 1) else return false
+  match chars[at] {
+    '\'' | '’' | '-' | '·' | '(' | ')' | '[' | ']' => is_word_char(before) and is_word_char(after)
+    ',' | '.' => before.is_digit() and after.is_digit()
+    else => false
+  }
+}
+
+// The only separator in `wording` is the plain space.
+pub fn split(wording: Str) -> List<Token> {
+  chars = wording.char_list()
+  var tokens = List<Token>()
+  for at, c in chars {
+    if c == ' ' { continue }
+    if not is_in_word(chars, at) {
+      touches_left = at > 0 and chars[at - 1] != ' '
+      touches_right = at + 1 < chars.size and chars[at + 1] != ' '
+      tokens.push(Token { text: "{c}", kind: :punctuation(touches_left, touches_right) })
+    } else if at > 0 and is_in_word(chars, at - 1) {
+      tokens[tokens.size - 1].text.push_char(c)
+    } else {
+      tokens.push(Token { text: "{c}" })
+    }
+  }
+
+  tokens
+}
+
+fn has_space_between(left: Token, right: Token) -> Bool {
+  left.kind is not :punctuation(_, true) and right.kind is not :punctuation(true, _)
+}
+
+pub fn join(tokens: [Token]) -> Text {
+  var wording = ""
+  for at, token in tokens {
+    if at > 0 and has_space_between(tokens[at - 1], token) { wording.push(' ') }
+    wording.add(token.text)
+  }
+
+  wording
+}

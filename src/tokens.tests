@@ -1,0 +1,31 @@
+fn pieces(wording: Str) -> Text { split(wording).map(token => token.text).join("/") }
+
+test "punctuation around a word is apart from it" {
+  expect pieces("“We sailed,” he  said—twice.") == "“/We/sailed/,/”/he/said/—/twice/."
+  expect pieces("salt & silk") == "salt/&/silk"
+  expect pieces("  ") == ""
+}
+
+test "punctuation and accents inside a word are part of it" {
+  word = each("king's", "sea-road", "d(omi)ni", "1,000", "cite\u{301}s", "a\u{f1ac}b")
+  expect pieces(word) == word
+}
+
+test "case, and how an accent was typed, don't make a different word" {
+  expect Token { text: "Cite\u{301}" }.key() == Token { text: "cité" }.key()
+  expect Token { text: "cite" }.key() != Token { text: "cité" }.key()
+}
+
+table Keystroke | text: Str {
+  letter        | "é"
+  digit         | "1"
+  space         | " "
+  comma         | ","
+  hyphen        | "-"
+  quote         | "“"
+}
+
+test "joining gives back what was split, with single spaces" (keys: List<Keystroke>) {
+  wording = keys.map(key => key.text).join("")
+  expect join(split(wording)) == wording.words().list().join(" ")
+}
