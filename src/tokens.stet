@@ -12,6 +12,8 @@ pub const gap = Token { text: "⟨***⟩" }
 
 pub fn Token.is_word(self) -> Bool { @kind is :word }
 
+pub fn has_word(tokens: [Token]) -> Bool { tokens.any(token => token.is_word()) }
+
 // Two tokens with the same key are, to a reader, occurrences of the same word.
 pub fn Token.key(self) -> Text { unicode.fold_simple(unicode.nfc(@text)) }
 

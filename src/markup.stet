@@ -1,0 +1,222 @@
+// Reads the editor's marked text. README.md describes the format.
+import scan
+import unicode
+import ./clusters { Piece }
+import ./collation { Collation, Line, Manuscript, Passage, Reading }
+import ./labels { Label }
+import ./tokens { Token }
+
+const blanks = ascii_set(" \t\r")
+const whitespace = ascii_set(" \t\r\n")
+const ends_plain_text = ascii_set(" \t\r\n\{}")
+const ends_word_in_place = ascii_set(" \t\r\n\{}|")
+const keyword_letters = ascii_set_where(c => c is 'a'..='z')
+
+type Parser {
+  scanner: scan.Scanner,
+  collation: Collation = Collation {},
+  lost: List<Char> = [],
+  passages: List<Passage> = [],  // those of the current line
+  common: List<Token> = [],      // what all the survivors read since the last passage
+}
+
+// Fails with a scan.ParseError at the first mistake.
+pub fn parse(text: Str) -> Collation {
+  var parser = Parser { scanner: scan.new(text.trim_prefix("\u{feff}")) }
+  parser.refuse_control_characters()
+  var starts_paragraph = false
+  while not parser.scanner.is_at_end() {
+    parser.scanner.skip_while(blanks)
+    match parser.scanner.peek() {
+      none | some('\n') => starts_paragraph = true
+      some('#') => _ = parser.scanner.eat_until('\n')
+      some('@') => parser.read_declaration()
+      else => {
+        passages = parser.read_line()
+        parser.collation.lines.push(Line { starts_paragraph, passages })
+        starts_paragraph = false
+      }
+    }
+
+    _ = parser.scanner.eat("\n")
+  }
+
+  parser.expect_copies()
+  take parser.collation
+}
+
+fn Parser.refuse_control_characters(self) {
+  at = @scanner.text.bytes.find_where(b => (b < ' ' or b == 0x7f) and not whitespace.has(b))
+    else return
+  fail @scanner.error_at(at, "this is a control character, and not text")
+}
+
+fn Parser.expect_copies(self) {
+  if @collation.manuscripts.is_empty() {
+    fail @scanner.error("name the copies first, each on a line such as \"@copy A\"")
+  }
+}
+
+fn Parser.read_declaration(edit self) {
+  start = @scanner.offset()
+  if @scanner.eat_until_one_of(whitespace) != "@copy" {
+    fail @scanner.error_at(start, `expected @copy; to begin a line of text with @, write \@`)
+  }
+
+  if not @collation.lines.is_empty() {
+    fail @scanner.error_at(start, "every @copy has to come before the text")
+  }
+
+  @scanner.skip_while(blanks)
+  name = @scanner.eat_until_one_of(whitespace).char_list()
+  if name.size != 1 or not unicode.is_letter(name[0]) {
+    fail @scanner.error_at(start, "a copy is named by one letter, as in \"@copy A\"")
+  }
+
+  letter = name[0]
+  if @collation.letters().has(letter) {
+    fail @scanner.error_at(start, "there's already a copy {letter}")
+  }
+
+  @collation.manuscripts.push(Manuscript { letter, description: @scanner.eat_until('\n').trim() })
+}
+
+fn Parser.read_line(edit self) -> List<Passage> {
+  @expect_copies()
+  while @scanner.peek() is some(next) and next != '\n' {
+    pieces = @read_cluster()
+    @add_cluster(pieces)
+    @scanner.skip_while(blanks)
+  }
+
+  @end_common_passage()
+  replace(edit @passages, [])
+}
+
+fn Parser.read_cluster(edit self) -> List<Piece> {
+  var pieces = List<Piece>()
+  while @scanner.peek_byte() is some(next) and not whitespace.has(next) {
+    match next {
+      '{' => pieces.push(:place(@read_place()))
+      '}' => fail @scanner.error(`this } closes nothing; for a brace in the text, write \}`)
+      else => pieces.push(:plain(@read_text(ends_plain_text)))
+    }
+  }
+
+  pieces
+}
+
+fn Parser.add_cluster(edit self, pieces: [Piece]) {
+  if pieces is [:plain(text)] {
+    @common.append(tokens.split(text))
+    return
+  }
+
+  @end_common_passage()
+  readings = List.filled_by(@collation.manuscripts.size, manuscript => {
+    wording = clusters.read(pieces, manuscript) else return Reading.lost
+    Reading.reads(Frozen.of(wording))
+  })
+
+  @passages.push(Passage { readings })
+}
+
+fn Parser.end_common_passage(edit self) {
+  if not @common.is_empty() { @add_common_passage() }
+}
+
+fn Parser.add_common_passage(edit self) {
+  wording = Frozen.of(replace(edit @common, []))
+  readings = @collation.letters()
+    .map(letter => if @lost.has(letter) { Reading.lost } else { Reading.reads(wording) })
+  @passages.push(Passage { readings })
+}
+
+// Editors use backslashes of their own, so one only escapes a character that means something here.
+fn Parser.read_text(edit self, ends: AsciiSet) -> Text {
+  var text = ""
+  while @scanner.peek_byte() is some(next) and not ends.has(next) {
+    if next == '\\' and @scanner.rest.get(1) is some('{' | '}' | '|' | '\\' | '#' | '@') {
+      _ = @scanner.next()
+    }
+
+    text.push_char(@scanner.next() else panic("a character was just seen"))
+  }
+
+  text
+}
+
+// Reads `{A: one | B C: another}`, and returns each manuscript's wording, or none if it's lost.
+fn Parser.read_place(edit self) -> List<Text?> {
+  start = @scanner.offset()
+  _ = @scanner.eat("\{")
+  var place_labels = List<Label>(), wordings = List<Text>()
+  loop {
+    place_labels.push(@read_label())
+    wordings.push(@read_wording(start))
+    if not @scanner.eat("|") { break }
+  }
+
+  _ = @scanner.eat("}")
+  positions = labels.assign(place_labels, @collation.letters(), @lost) catch mistake {
+    fail @scanner.error_at(start, mistake.message())
+  }
+
+  positions.map(position => position.map(at => wordings[at]))
+}
+
+fn Parser.read_label(edit self) -> Label {
+  @scanner.skip_while(whitespace)
+  var ahead = copy @scanner
+  if ahead.eat_token("*") and ahead.eat_token(":") {
+    @scanner = ahead
+    return :others
+  }
+
+  // Without this look ahead, the words of a reading with no label would be taken for letters.
+  if ahead.eat_chars_while(c => unicode.is_letter(c) or separates_letters(c)).is_empty()
+      or not ahead.eat(":") {
+    fail @scanner.error("a reading begins with its copies and a colon, as in \"A B:\" or \"*:\"")
+  }
+
+  letters = @read_letters()
+  _ = @scanner.eat(":")
+  :named(letters)
+}
+
+fn separates_letters(c: Char) -> Bool { c is ' ' | '\t' | ',' }
+
+// Reads the letters of one or more copies, written as "AB", "A B" or "A, B".
+fn Parser.read_letters(edit self) -> List<Char> {
+  var letters = List<Char>()
+  _ = @scanner.eat_chars_while(separates_letters)
+  while @scanner.peek() is some(letter) and unicode.is_letter(letter) {
+    if not @collation.letters().has(letter) { fail @scanner.error("there's no copy {letter}") }
+    if letters.has(letter) { fail @scanner.error("{letter} is named twice") }
+    letters.push(letter)
+    _ = @scanner.next()
+    _ = @scanner.eat_chars_while(separates_letters)
+  }
+
+  if letters.is_empty() { fail @scanner.error("expected a copy's letter") }
+  letters
+}
+
+// Reads up to the | or } that ends a reading. A line break in it is only a space.
+fn Parser.read_wording(edit self, place_start: Size) -> Text {
+  var words = List<Text>()
+  loop {
+    ends_paragraph = @scanner.eat_while(whitespace).count("\n") > 1
+    next = @scanner.peek()
+    if ends_paragraph or next is none {
+      fail @scanner.error_at(place_start, "this place has no closing }")
+    }
+
+    if next == '{' {
+      fail @scanner.error_at(place_start, "this place has to be closed before the next \{")
+    }
+
+    if next is some('|' | '}') { return words.join(" ") }
+    words.push(@read_text(ends_word_in_place))
+  }
+}

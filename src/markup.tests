@@ -1,0 +1,82 @@
+const header = "@copy A\n@copy B\n@copy C\n"
+
+// Returns the wording of A, B and C.
+fn recovered(body: Str) -> List<Text> {
+  parsed = parse(header + body)
+  List.filled_by(3, manuscript => copy parsed.recover(manuscript).trim_suffix("\n"))
+}
+
+fn mistake_in(text: Str) -> Text {
+  _ = parse(text) catch e { return "{e.line}:{e.column}: {e.message}" }
+  "no mistake"
+}
+
+test "each copy has the common text and its own readings" {
+  expect recovered(`We left {*: Venice | B: old Genoa} in {A, B: early | C:} May.`)
+    == ["We left Venice in early May.", "We left old Genoa in early May.", "We left Venice in May."]
+}
+
+test "what touches a place joins each reading" {
+  expect recovered(`to Cambalu{A: c | B: k | C:}, then`)
+    == ["to Cambaluc, then", "to Cambaluk, then", "to Cambalu, then"]
+  expect recovered(`it ended,{A: ” | BC:} he said`)
+    == ["it ended,” he said", "it ended, he said", "it ended, he said"]
+}
+
+test "punctuation closes up over an omitted word" {
+  expect recovered(`the wind {*: blew | B:}, and`)[1] == "the wind, and"
+  expect recovered(`he said “{*: very | B:} good”`)[1] == "he said “good”"
+  expect recovered(`he said {*: “ | B:}'tis good`)[1] == "he said 'tis good"
+}
+
+test "lines and paragraphs are kept, but not comments or lines that a copy omits" {
+  body = "one\r\n# a comment\n  two\t too \n\n\n\{*: three | B:}\nfour"
+  expect recovered(body)[0] == "one\ntwo too\n\nthree\nfour"
+  expect recovered(body)[1] == "one\ntwo too\n\nfour"
+}
+
+test "a place may be typed over several lines" {
+  expect recovered("to \{A: the\n  sea\n | BC: land\n} at last")
+    == ["to the sea at last", "to land at last", "to land at last"]
+}
+
+test "a backslash escapes the markup's characters, and is otherwise text" {
+  expect recovered(`\#1 \{a\} | \above/ {*: b\|c: d\\ | B:}`)[0] == `#1 {a} | \above/ b|c: d\`
+}
+
+test "a copy is named by any letter, and may be described" {
+  expect parse("\u{feff}@copy β  Paris, fr. 1116 \r\n").manuscripts
+    == [Manuscript { letter: 'β', description: "Paris, fr. 1116" }]
+}
+
+test "mistakes in naming the copies" {
+  expect mistake_in(each("", "text"))
+    == `1:1: name the copies first, each on a line such as "@copy A"`
+  expect mistake_in(each("@copy", "@copy AB", "@copy 1"))
+    == `1:1: a copy is named by one letter, as in "@copy A"`
+  expect mistake_in("@copy A\n@copy A") == "2:1: there's already a copy A"
+  expect mistake_in("@copy A\ntext\n@copy B") == "3:1: every @copy has to come before the text"
+  expect mistake_in("@copies A") == `1:1: expected @copy; to begin a line of text with @, write \@`
+}
+
+test "mistakes in who has a reading" {
+  expect mistake_in(header + `é {A: x | B: y}`)
+    == `4:3: C has no reading here; if it omits these words, add "| C:"`
+  expect mistake_in(header + `{AB: x | BC: y}`) == "4:1: B has more than one reading here"
+  expect mistake_in(header + `{ABC: x | *: y}`)
+    == "4:1: no surviving copy is left to have the * reading"
+  expect mistake_in(header + `{*: x | D: y}`) == "4:9: there's no copy D"
+  expect mistake_in(header + `{*: x | BB: y}`) == "4:10: B is named twice"
+  expect mistake_in(header + each(`{Venice | B: y}`, `{}`, `{: x}`))
+    == `4:2: a reading begins with its copies and a colon, as in "A B:" or "*:"`
+}
+
+test "mistakes in braces and characters" {
+  expect mistake_in(header + each("a \{*: x", "a \{*: x\n\ny}"))
+    == "4:3: this place has no closing }"
+  expect mistake_in(header + `{*: x {*: y}}`)
+    == `4:1: this place has to be closed before the next {`
+  expect mistake_in(header + "A: x | B: y}")
+    == `4:12: this } closes nothing; for a brace in the text, write \}`
+  expect mistake_in(header + "a\u{1b}[2J") == "4:2: this is a control character, and not text"
+}
