@@ -12,10 +12,14 @@ const ends_plain_text = ascii_set(" \t\r\n\{}")
 const ends_word_in_place = ascii_set(" \t\r\n\{}|")
 const keyword_letters = ascii_set_where(c => c is 'a'..='z')
 
+// The keywords of `{lost B}` and `{resumes B}`.
+type LossMark = lost | resumes
+
 type Parser {
   scanner: scan.Scanner,
   collation: Collation = Collation {},
   lost: List<Char> = [],
+  newly_lost: List<Char> = [],   // those whose loss no passage shows yet
   passages: List<Passage> = [],  // those of the current line
   common: List<Token> = [],      // what all the survivors read since the last passage
 }
@@ -33,8 +37,10 @@ pub fn parse(text: Str) -> Collation {
       some('@') => parser.read_declaration()
       else => {
         passages = parser.read_line()
-        parser.collation.lines.push(Line { starts_paragraph, passages })
-        starts_paragraph = false
+        if not passages.is_empty() {
+          parser.collation.lines.push(Line { starts_paragraph, passages })
+          starts_paragraph = false
+        }
       }
     }
 
@@ -42,6 +48,7 @@ pub fn parse(text: Str) -> Collation {
   }
 
   parser.expect_copies()
+  parser.record_final_loss()
   take parser.collation
 }
 
@@ -83,10 +90,22 @@ fn Parser.read_declaration(edit self) {
 
 fn Parser.read_line(edit self) -> List<Passage> {
   @expect_copies()
+  var touches_text = false
   while @scanner.peek() is some(next) and next != '\n' {
-    pieces = @read_cluster()
-    @add_cluster(pieces)
-    @scanner.skip_while(blanks)
+    if @peek_loss_mark() is some(mark) {
+      @read_loss_mark(mark)
+    } else if touches_text {
+      fail @scanner.error("a loss can't split a word or its punctuation; mark it at a space")
+    } else if @is_all_lost() {
+      fail @scanner.error("every copy is lost here, so none can have this text")
+    } else {
+      pieces = @read_cluster()
+      @add_cluster(pieces)
+      @newly_lost.clear()
+      touches_text = true
+    }
+
+    if not @scanner.eat_while(blanks).is_empty() { touches_text = false }
   }
 
   @end_common_passage()
@@ -97,6 +116,7 @@ fn Parser.read_cluster(edit self) -> List<Piece> {
   var pieces = List<Piece>()
   while @scanner.peek_byte() is some(next) and not whitespace.has(next) {
     match next {
+      '{' if @peek_loss_mark() is not none => break
       '{' => pieces.push(:place(@read_place()))
       '}' => fail @scanner.error(`this } closes nothing; for a brace in the text, write \}`)
       else => pieces.push(:plain(@read_text(ends_plain_text)))
@@ -219,4 +239,51 @@ fn Parser.read_wording(edit self, place_start: Size) -> Text {
     if next is some('|' | '}') { return words.join(" ") }
     words.push(@read_text(ends_word_in_place))
   }
+}
+
+fn Parser.is_all_lost(self) -> Bool { @lost.size == @collation.manuscripts.size }
+
+fn Parser.peek_loss_mark(self) -> LossMark? {
+  var ahead = copy @scanner
+  if not ahead.eat("\{") { return none }
+  LossMark.from_name(ahead.eat_word(keyword_letters))
+}
+
+fn Parser.read_loss_mark(edit self, mark: LossMark) {
+  @scanner.expect_token("\{")
+  @scanner.expect_token(mark.name)
+  @scanner.skip_while(blanks)
+  start = @scanner.offset()
+  letters = @read_letters()
+  if not @scanner.eat("}") { fail @scanner.error("expected } after the copies' letters") }
+  @end_common_passage()
+  for letter in letters {
+    match mark {
+      :lost => {
+        if @lost.has(letter) { fail @scanner.error_at(start, "{letter} is already lost") }
+        @lost.push(letter)
+        @newly_lost.push(letter)
+      }
+      :resumes => {
+        if not @lost.has(letter) { fail @scanner.error_at(start, "{letter} isn't lost") }
+
+        // The missing pages may have held words that no other copy has, so they get a passage.
+        if @newly_lost.has(letter) or @is_all_lost() {
+          @add_common_passage()
+          @newly_lost.clear()
+        }
+
+        @lost.retain(other => other != letter)
+      }
+    }
+  }
+}
+
+// A copy that breaks off after the last word still ends in a gap.
+fn Parser.record_final_loss(edit self) {
+  if @newly_lost.is_empty() { return }
+  @add_common_passage()
+  edit lines = @collation.lines
+  if lines.is_empty() { lines.push(Line { starts_paragraph: false, passages: [] }) }
+  lines[lines.size - 1].passages.extend(@passages)
 }
