@@ -4,10 +4,12 @@ import io
 import system
 import ./collation { Collation }
 import ./markup
+import ./report
 
 // Compares the copies of a text whose variants are marked inline.
 type Command =
   | recover(letter: Text, file: cli.FileOrDash)  // print one copy's wording
+  | edition(letter: Text, file: cli.FileOrDash)  // print an edition that's based on one copy
 
 Command is cli.Cli
 
@@ -34,6 +36,10 @@ fn run(command: Command) {
       loaded = load(file)
       loaded.recover(find_manuscript(loaded, letter))
     }
+    :edition(letter, file) => {
+      loaded = load(file)
+      report.render(loaded, find_manuscript(loaded, letter))
+    }
   }
 
   io.with_stdout(write => write(output)) catch e {
@@ -41,7 +47,7 @@ fn run(command: Command) {
   }
 }
 
-fn report(exit_code: u8, message: Str) -> u8 {
+fn complain(exit_code: u8, message: Str) -> u8 {
   io.report(exit_code, "variants: {system.unquoted_line(message)}")
 }
 
@@ -49,9 +55,9 @@ fn main() -> u8 {
   command = cli.read<Command>("variants") catch e { return cli.report(e) }
   run(command) catch failure {
     return match failure {
-      :bad_text(message) => report(1, message)
-      :bad_request(message) => report(2, message)
-      :output_lost(message) => report(3, message)
+      :bad_text(message) => complain(1, message)
+      :bad_request(message) => complain(2, message)
+      :output_lost(message) => complain(3, message)
     }
   }
 

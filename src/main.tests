@@ -26,6 +26,21 @@ test "recover prints a copy from a file or from standard input" with scenarios {
   })
 }
 
+test "edition prints the copies and the numbered text" with scenarios {
+  expected = """
+    A  Venice
+    B
+    C  (base)
+
+    1  We left the port with the fleet
+    2  ⟨in May.⟩
+
+    """
+  with_tool(() => {
+    expect run_command("edition C voyage") == CommandResult { stdout: expected }
+  })
+}
+
 test "a mistake in the text exits with 1, and prints nothing else" with scenarios {
   with_tool(() => {
     write_file("typo", "@copy A\nfine\n\{*: x | D: y}")

@@ -1,0 +1,73 @@
+// The text of an edition: the base copy's words, and another's where the base is lost.
+import ./collation { Collation, Passage, Reading }
+import ./tokens { Token }
+
+// Where a passage stands among its line's tokens, and whose words those are. Where every copy is
+// lost it has no source, and is a gap.
+pub data Segment { from: Size, to: Size, source: Size? }
+
+// Has a segment for each passage of the collation's line.
+pub data Line { tokens: List<Token> = [], segments: List<Segment> = [] }
+
+pub data Edition { base: Size, lines: List<Line> }
+
+pub fn Edition.new(collated: Collation, base: Size) -> Edition {
+  Edition { base, lines: collated.lines.map(line => lay_out(line.passages, base)) }
+}
+
+spec fn is_faithful(line: Line, segment: Segment, readings: [Reading], base: Size) -> Bool {
+  if not (segment.from <= segment.to <= line.tokens.size) { return false }
+  printed = line.tokens[segment.from..segment.to]
+  source = segment.source
+    else return printed == [tokens.gap] and every reading in readings { reading is :lost }
+
+  (source == base or readings.get(base) is some(:lost))
+    and readings.get(source) is some(:reads(wording))
+    and wording.value == printed
+}
+
+fn lay_out(passages: [Passage], base: Size) -> Line {
+  claim result.segments.size == passages.size
+  claim every at, passage in passages {
+    is_faithful(result, result.segments[at], passage.readings, base)
+  }
+
+  var line = Line {}
+  for passage in passages {
+    from = line.tokens.size
+    source = choose_source(passage.readings, base)
+    if source is some(manuscript) and passage.readings[manuscript] is :reads(wording) {
+      line.tokens.extend(wording.value)
+    } else {
+      line.tokens.push(tokens.gap)
+    }
+
+    line.segments.push(Segment { from, to: line.tokens.size, source })
+  }
+
+  line
+}
+
+fn choose_source(readings: [Reading], base: Size) -> Size? {
+  if readings[base] is :lost { readings.find_where(reading => reading is not :lost) } else { base }
+}
+
+// Returns the copy that a segment's words were borrowed from, if they aren't the base's.
+pub fn Edition.lender(self, segment: Segment) -> Size? {
+  if segment.source == @base { none } else { segment.source }
+}
+
+// Borrowed words are bracketed on each line, so that no line can be quoted as the base's.
+pub fn Edition.line_text(self, index: Size) -> Text {
+  line = @lines[index]
+  var marked = copy line.tokens
+  for run in line.segments.chunks_by(segment => @lender(segment) is none) {
+    from = run[0].from
+    to = run[run.size - 1].to
+    if @lender(run[0]) is none or from == to { continue }
+    marked[from].text.insert(0, "⟨")
+    marked[to - 1].text.add("⟩")
+  }
+
+  tokens.join(marked)
+}

@@ -1,0 +1,30 @@
+import ./markup
+
+// Returns the lines of the editions that are based on A, B and C.
+fn editions(body: Str) -> List<Text> {
+  collated = markup.parse("@copy A\n@copy B\n@copy C\n" + body)
+  List.filled_by(3, base => {
+    made = Edition(collated, base)
+    List.filled_by(made.lines.size, index => made.line_text(index)).join("\n")
+  })
+}
+
+test "an edition has its base's readings, even against the majority" {
+  expect editions(`to {*: Acre | B: Tyre}.`) == ["to Acre.", "to Tyre.", "to Acre."]
+}
+
+test "where the base is lost, the first survivor's words are in brackets" {
+  expect editions("we \{lost B} came\nto \{A: Acre | C: Tyre} \{resumes B} at last")[1]
+    == "we ⟨came⟩\n⟨to Acre⟩ at last"
+  expect editions(`{lost B} to {lost A} {C: Tyre}`)[1] == "⟨to Tyre⟩"
+  expect editions(`to {lost B} {A: | C: old} {resumes B} Tyre`)[1] == "to Tyre"
+}
+
+test "where every copy is lost, there's a gap" {
+  expect editions(`we {lost ABC}{resumes A} home`)
+    == ["we ⟨***⟩ home", "we ⟨***⟩ ⟨home⟩", "we ⟨***⟩ ⟨home⟩"]
+}
+
+test "a line that the base omits keeps its place" {
+  expect editions("one\n\{*: two | B:}\nthree")[1] == "one\n\nthree"
+}
