@@ -1,0 +1,129 @@
+// Says where a note belongs: its line numbers, and the fewest words that mark out its span.
+import ./edition { Edition }
+import ./tokens { Token }
+
+const superscripts: List<Char> = "⁰¹²³⁴⁵⁶⁷⁸⁹".char_list()
+
+// `from` and `to` count the whole edition's tokens. If they're equal, it's a point between two.
+pub type Span { first_line: Size, last_line: Size, from: Size, to: Size }
+
+fn Span.is_point(self) -> Bool { @from == @to }
+
+// Returns the span from this one to a later one. A point at either end adds nothing to it.
+pub fn Span.through(self, later: Span) -> Span {
+  if later.is_point() { return self }
+  if @is_point() { return later }
+  Span { ..self, last_line: later.last_line, to: later.to }
+}
+
+pub type Locator {
+  tokens: List<Token> = [],
+  occurrences: List<Int?> = [],   // one for each token
+  line_starts: List<Size> = [0],  // and then where the last line ends
+}
+
+pub fn Locator.new(made: Edition) -> Locator {
+  var locator = Locator {}
+  for line in made.lines {
+    locator.tokens.extend(line.tokens)
+    locator.occurrences.append(number_repeats(line.tokens.map(token => token.key())))
+    locator.line_starts.push(locator.tokens.size)
+  }
+
+  locator
+}
+
+// Returns which occurrence each of a line's words is, or none for a word that isn't repeated.
+fn number_repeats(keys: [Text]) -> List<Int?> {
+  claim result.size == keys.size
+  claim every at, key in keys {
+    (result[at] is none) == (keys.count(other => other == key) == 1)
+  }
+
+  claim every at, key in keys {
+    if result[at] is some(number) { number == keys[..at].count(other => other == key) + 1 }
+  }
+
+  // No two words of a line are cited in the same way.
+  claim every later in 0..keys.size {
+    every earlier in 0..later {
+      keys[earlier] != keys[later] or result[earlier] != result[later]
+    }
+  }
+
+  var counts = Map<Text, Int>(), numbers = List<Int>()
+  for at, key in keys {
+    invariant numbers.size == at
+    invariant every word: Text {
+      (counts.get(word) else 0) == keys[..at].count(other => other == word)
+    }
+
+    invariant every i in 0..at { numbers[i] == keys[..i].count(other => other == keys[i]) + 1 }
+
+    invariant every i in 0..at { 1 <= numbers[i] <= (counts.get(keys[i]) else 0) }
+    invariant every later in 0..at {
+      every earlier in 0..later {
+        keys[earlier] != keys[later] or numbers[earlier] < numbers[later]
+      }
+    }
+
+    edit count = counts.get_or_insert(key, 0)
+    count += 1
+    numbers.push(count)
+  }
+
+  List.filled_by(keys.size, at => if counts.get(keys[at]) == 1 { none } else { some(numbers[at]) })
+}
+
+// Here `from` and `to` count the tokens of the line.
+pub fn Locator.span(self, line: Size, from: Size, to: Size) -> Span {
+  start = @line_starts[line]
+  Span { first_line: line, last_line: line, from: start + from, to: start + to }
+}
+
+pub fn Span.line_numbers(self) -> Text {
+  if @first_line == @last_line { "{@first_line + 1}" } else { "{@first_line + 1}–{@last_line + 1}" }
+}
+
+// A lemma is the quotation that begins a note. It has at most two words.
+pub fn Locator.lemma(self, span: Span) -> Text {
+  if span.is_point() { return @lemma_of_point(span.first_line, span.from) }
+  first = @first_word(span.from, span.to) else return @quote(span.from, span.to)
+  if @last_word(first + 1, span.to) is some(last) and @first_word(first + 1, last) is not none {
+    return "{@quote(span.from, first + 1)} … {@quote(last, span.to)}"
+  }
+
+  @quote(span.from, span.to)
+}
+
+// A point is a caret beside the nearest word of its line.
+fn Locator.lemma_of_point(self, line: Size, at: Size) -> Text {
+  start = @line_starts[line]
+  end = @line_starts[line + 1]
+  if @last_word(start, at) is some(word) { return "{@quote(word, at)} ^" }
+  if @first_word(at, end) is some(word) { return "^ {@quote(at, word + 1)}" }
+  "{@quote(start, at)} ^ {@quote(at, end)}".trim()
+}
+
+fn Locator.first_word(self, from: Size, to: Size) -> Size? {
+  from + try @tokens[from..to].find_where(token => token.is_word())
+}
+
+fn Locator.last_word(self, from: Size, to: Size) -> Size? {
+  from + try @tokens[from..to].find_last_where(token => token.is_word())
+}
+
+// Punctuation is numbered only when there's no word to find it by.
+fn Locator.quote(self, from: Size, to: Size) -> Text {
+  var quoted = copy @tokens[from..to]
+  has_word = tokens.has_word(quoted)
+  for at, edit token in quoted {
+    // A word's own superscript, as in m², mustn't pass for a number of ours.
+    if token.text.chars.any(c => superscripts.has(c)) { token.text = "“{token.text}”" }
+    if @occurrences[from + at] is some(number) and (token.is_word() or not has_word) {
+      for digit in "{number}".bytes { token.text.push_char(superscripts[digit - '0']) }
+    }
+  }
+
+  tokens.join(quoted)
+}

@@ -1,0 +1,53 @@
+import ./markup
+
+fn locator_for(body: Str) -> Locator { Locator(Edition(markup.parse("@copy A\n" + body), 0)) }
+
+fn lemma_in(line: Str, from: Size, to: Size) -> Text {
+  located = locator_for(line)
+  located.lemma(located.span(0, from, to))
+}
+
+test "a repeated word is numbered, whatever its case and punctuation" {
+  line = "The sea, the sea and their ships"
+  expect lemma_in(line, 0, 1) == "The¹"
+  expect lemma_in(line, 3, 4) == "the²"
+  expect lemma_in(line, 1, 3) == "sea¹,"
+  expect lemma_in(line, 6, 7) == "their"
+  expect lemma_in("on ".repeat(12), 9, 10) == "on¹⁰"
+}
+
+test "only a word's own line counts" {
+  located = locator_for("the sea\nthe land and the sea")
+  expect located.lemma(located.span(0, 0, 1)) == "the"
+  across = located.span(0, 1, 2).through(located.span(1, 0, 4))
+  expect across.line_numbers() == "1–2"
+  expect located.lemma(across) == "sea … the²"
+}
+
+test "a span of more than two words is given by its ends" {
+  expect lemma_in("we came, saw and left.", 1, 4) == "came, saw"
+  expect lemma_in("we came, saw and left.", 0, 4) == "we … saw"
+  expect lemma_in("we came, saw and left.", 1, 7) == "came … left."
+}
+
+test "a sign that stands alone is numbered like a word" {
+  expect lemma_in("salt & silk & gold", 3, 4) == "&²"
+}
+
+test "a word's own superscript is set apart" {
+  expect lemma_in("m m m²", 1, 2) == "m²"
+  expect lemma_in("m m m²", 2, 3) == "“m²”"
+}
+
+test "a point follows the word before it, or else comes before the first" {
+  expect lemma_in("on and on, home", 4, 4) == "on², ^"
+  expect lemma_in("“on and on", 1, 1) == "^ on¹"
+  expect lemma_in("* *", 1, 1) == "*¹ ^ *²"
+  expect lemma_in(`{A:}`, 0, 0) == "^"
+}
+
+test "a point on another line doesn't stretch a span" {
+  located = locator_for("one\ntwo\nthree")
+  expect located.span(0, 1, 1).through(located.span(1, 0, 1)).through(located.span(2, 0, 0))
+    == located.span(1, 0, 1)
+}
