@@ -7,7 +7,7 @@ const superscripts: List<Char> = "⁰¹²³⁴⁵⁶⁷⁸⁹".char_list()
 // `from` and `to` count the whole edition's tokens. If they're equal, it's a point between two.
 pub type Span { first_line: Size, last_line: Size, from: Size, to: Size }
 
-fn Span.is_point(self) -> Bool { @from == @to }
+pub fn Span.is_point(self) -> Bool { @from == @to }
 
 // Returns the span from this one to a later one. A point at either end adds nothing to it.
 pub fn Span.through(self, later: Span) -> Span {

@@ -9,7 +9,7 @@ import ./report
 // Compares the copies of a text whose variants are marked inline.
 type Command =
   | recover(letter: Text, file: cli.FileOrDash)  // print one copy's wording
-  | edition(letter: Text, file: cli.FileOrDash)  // print an edition that's based on one copy
+  | edition(letter: Text, file: cli.FileOrDash)  // print one copy's text, with notes on the others
 
 Command is cli.Cli
 

@@ -26,7 +26,7 @@ test "recover prints a copy from a file or from standard input" with scenarios {
   })
 }
 
-test "edition prints the copies and the numbered text" with scenarios {
+test "edition prints the copies, the numbered text and the notes" with scenarios {
   expected = """
     A  Venice
     B
@@ -34,6 +34,10 @@ test "edition prints the copies and the numbered text" with scenarios {
 
     1  We left the port with the fleet
     2  ⟨in May.⟩
+
+    Notes
+    1  the²] a B
+    2  May] June B; lac. C
 
     """
   with_tool(() => {

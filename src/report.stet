@@ -1,12 +1,21 @@
 // Writes out an edition for a reader.
 import ./collation { Collation }
+import ./differences { Entry, Variant }
 import ./edition { Edition }
+import ./locator { Locator }
+import ./notes { Note }
+import ./tokens { Token }
+
+const abbreviations: List<Text> = ["add.", "om.", "lac."]
 
 pub fn render(collated: Collation, base: Size) -> Text {
   made = Edition(collated, base)
-  [list_of_copies(collated, base), numbered_text(collated, made)]
-    .filter(section => not section.is_empty())
-    .join("\n")
+  sections = [
+    list_of_copies(collated, base),
+    numbered_text(collated, made),
+    list_of_notes(collated, made),
+  ]
+  sections.filter(section => not section.is_empty()).join("\n")
 }
 
 fn list_of_copies(collated: Collation, base: Size) -> Text {
@@ -32,4 +41,49 @@ fn numbered_text(collated: Collation, made: Edition) -> Text {
 
 fn row(margin: Str, body: Str) -> Text {
   if body.is_empty() { "{margin}\n" } else { "{margin}  {body}\n" }
+}
+
+fn list_of_notes(collated: Collation, made: Edition) -> Text {
+  located = Locator(made)
+  letters = collated.letters()
+  gathered = notes.gather(collated, made, located)
+  width = gathered.map(note => note.span.line_numbers().char_count()).max() else return ""
+  var output = "Notes\n"
+  for note in gathered {
+    body = "{located.lemma(note.span)}] {remark_text(note, letters)}"
+    output.add(row(note.span.line_numbers().pad_end(width), body))
+  }
+
+  output
+}
+
+fn remark_text(note: Note, letters: [Char]) -> Text {
+  match note.remark {
+    :disagreement(entries) => entries
+      .sorted_by(entry => entry.variant is :lost)
+      .map(
+        entry => "{variant_text(entry.variant, note.span.is_point())} {names(entry.manuscripts, letters)}"
+      )
+      .join("; ")
+  }
+}
+
+fn names(manuscripts: [Size], letters: [Char]) -> Text {
+  manuscripts.map(manuscript => "{letters[manuscript]}").join("")
+}
+
+fn variant_text(variant: Variant, is_addition: Bool) -> Text {
+  match variant {
+    :lost => "lac."
+    :omits => "om."
+    :reads(words) => if is_addition { "add. {cited(words)}" } else { cited(words) }
+  }
+}
+
+// Quotes a copy's words if they could be taken for part of the note itself.
+fn cited(words: [Token]) -> Text {
+  wording = tokens.join(words)
+  is_confusing =
+    wording.has(';') or wording.has(']') or abbreviations.any(short => wording.starts_with(short))
+  if is_confusing { "“{wording}”" } else { wording }
 }

@@ -1,0 +1,45 @@
+import ./markup
+
+fn notes_on(body: Str, base: Size = 0) -> List<Text> {
+  collated = markup.parse("@copy A\n@copy B\n@copy C\n@copy D\n" + body)
+  listed = list_of_notes(collated, Edition(collated, base))
+  listed.trim_prefix("Notes\n").lines().map(line => line.words().list().join(" "))
+}
+
+test "there are no notes where the copies agree" {
+  expect notes_on(each("", "the sea", `the {AB: sea | CD: sea}`)) == []
+}
+
+test "a note is worded from the base's side" {
+  body = `the {A: red | B D: old | C:} city`
+  expect notes_on(body, base: 0) == ["1 red] old BD; om. C"]
+  expect notes_on(body, base: 1) == ["1 old] red A; om. C"]
+  expect notes_on(body, base: 2) == ["1 the ^] add. red A; add. old BD"]
+}
+
+test "a note has only the words that differ, and has them whole" {
+  expect notes_on(`{*: the great red city | B: the great old city},`) == ["1 red] old B"]
+  expect notes_on(`to “Cambalu{*: c | B: k}”`) == ["1 Cambaluc] Cambaluk B"]
+  expect notes_on(`it {*: blew | B:}, and`) == ["1 blew] om. B"]
+  expect notes_on(`we sailed{*: , | B: .} then`) == ["1 sailed,] sailed. B"]
+}
+
+test "an occurrence is counted in the line that's printed" {
+  body = `{A: the | *: a} king and {*: the | C: his} queen`
+  expect notes_on(body, base: 0) == ["1 the¹] a BCD", "1 the²] his C"]
+  expect notes_on(body, base: 1) == ["1 a] the A", "1 the] his C"]
+}
+
+test "words may be added at the start of a line, or be the whole of it" {
+  expect notes_on("\{*: | B: So} we left\n\{*: | B: Amen.}")
+    == ["1 ^ we] add. So B", "2 ^] add. Amen. B"]
+}
+
+test "a lost copy is named in each note, and apart from one that omits" {
+  expect notes_on(`{lost B} the {*: red | C:} city`).last() == "1 red] om. C; lac. B"
+  expect notes_on(`{lost B} the {*: | C: red} city`).last() == "1 the ^] add. red C; lac. B"
+}
+
+test "a reading can't pass for a loss or for two readings" {
+  expect notes_on(`au {*: port | B: lac. | C: x D; y}`) == ["1 port] “lac.” B; “x D; y” C"]
+}
