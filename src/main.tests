@@ -37,6 +37,7 @@ test "edition prints the copies, the numbered text and the notes" with scenarios
 
     Notes
     1  the²] a B
+    2  in May.] lac. C (text from A)
     2  May] June B; lac. C
 
     """

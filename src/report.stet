@@ -65,6 +65,9 @@ fn remark_text(note: Note, letters: [Char]) -> Text {
         entry => "{variant_text(entry.variant, note.span.is_point())} {names(entry.manuscripts, letters)}"
       )
       .join("; ")
+    :loss(manuscripts, none) => "lac. {names(manuscripts, letters)}"
+    :loss(manuscripts, some(lender)) =>
+      "lac. {names(manuscripts, letters)} (text from {letters[lender]})"
   }
 }
 

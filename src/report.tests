@@ -43,3 +43,20 @@ test "a lost copy is named in each note, and apart from one that omits" {
 test "a reading can't pass for a loss or for two readings" {
   expect notes_on(`au {*: port | B: lac. | C: x D; y}`) == ["1 port] “lac.” B; “x D; y” C"]
 }
+
+test "a loss has a note of its own, even where the survivors agree" {
+  expect notes_on("the sea \{lost B D} and the\nland and the \{resumes B D} sky of the north")
+    == ["1–2 and … the¹] lac. BD"]
+  expect notes_on(`one {lost B} two {lost C} three {resumes B} four`)
+    == ["1 two three] lac. B", "1 three four] lac. C"]
+}
+
+test "a loss of the base says whose words are printed" {
+  expect notes_on(`one {lost A} two {lost B} three {resumes A B} four`)
+    == ["1 two] lac. A (text from B)", "1 three] lac. AB (text from C)"]
+}
+
+test "a loss where the edition has no words is still noted" {
+  expect notes_on(`one {lost B}{resumes B} two`, base: each(0, 1)) == ["1 one ^] lac. B"]
+  expect notes_on(`one {lost ABCD}{resumes ABCD} two`) == ["1 ⟨***⟩] lac. ABCD"]
+}
