@@ -9,6 +9,8 @@ pub type Span { first_line: Size, last_line: Size, from: Size, to: Size }
 
 pub fn Span.is_point(self) -> Bool { @from == @to }
 
+pub fn Span.meets(self, later: Span) -> Bool { @to == later.from }
+
 // Returns the span from this one to a later one. A point at either end adds nothing to it.
 pub fn Span.through(self, later: Span) -> Span {
   if later.is_point() { return self }

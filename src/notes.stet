@@ -51,11 +51,25 @@ fn disagreements(sites: [Site]) -> List<PlacedNote> {
   var placed = List<PlacedNote>()
   for index, site in sites {
     dispute = site.dispute else continue
+    if index > 0 and continues_omission(sites[index - 1], dispute) {
+      edit span = placed[placed.size - 1].note.span
+      span = span.through(dispute.span)
+      continue
+    }
+
     note = Note { span: dispute.span, remark: :disagreement(dispute.entries) }
     placed.push(PlacedNote { site: index, note })
   }
 
   placed
+}
+
+// An omission that's marked in pieces, as one of several lines is, takes just one note.
+fn continues_omission(previous: Site, dispute: Dispute) -> Bool {
+  earlier = previous.dispute else return false
+  earlier.span.meets(dispute.span)
+    and earlier.entries == dispute.entries
+    and dispute.entries.all(entry => entry.variant is :omits | :lost)
 }
 
 // Without these notes, a lost copy would seem to agree wherever the others all do.

@@ -60,3 +60,16 @@ test "a loss where the edition has no words is still noted" {
   expect notes_on(`one {lost B}{resumes B} two`, base: each(0, 1)) == ["1 one ^] lac. B"]
   expect notes_on(`one {lost ABCD}{resumes ABCD} two`) == ["1 ⟨***⟩] lac. ABCD"]
 }
+
+test "an omission that runs on takes one note" {
+  expect notes_on("we \{*: came to Acre | B:}\n\{*: and then we | B:} left")
+    == ["1–2 came … we] om. B"]
+}
+
+test "notes stay apart unless they're one omission by the same copies" {
+  expect notes_on(`{*: one | B:}, {*: two | B:}`) == ["1 one] om. B", "1 two] om. B"]
+  expect notes_on(`{*: one | B:} {*: two | BC:}`) == ["1 one] om. B", "1 two] om. BC"]
+  expect notes_on(`{*: one | B: x} {*: two | B: x}`) == ["1 one] x B", "1 two] x B"]
+  expect notes_on(`{*: one | B:} {lost B}{resumes B} {*: two | B:}`)
+    == ["1 one] om. B", "1 one ^] lac. B", "1 two] om. B"]
+}
