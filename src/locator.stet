@@ -90,12 +90,24 @@ pub fn Span.line_numbers(self) -> Text {
 // A lemma is the quotation that begins a note. It has at most two words.
 pub fn Locator.lemma(self, span: Span) -> Text {
   if span.is_point() { return @lemma_of_point(span.first_line, span.from) }
+  if span.first_line != span.last_line { return @lemma_across_lines(span) }
   first = @first_word(span.from, span.to) else return @quote(span.from, span.to)
   if @last_word(first + 1, span.to) is some(last) and @first_word(first + 1, last) is not none {
     return "{@quote(span.from, first + 1)} … {@quote(last, span.to)}"
   }
 
   @quote(span.from, span.to)
+}
+
+// Each end is quoted from its own line, even if that has only punctuation, since a reader counts
+// occurrences there.
+fn Locator.lemma_across_lines(self, span: Span) -> Text {
+  line_end = @line_starts[span.first_line + 1]
+  line_start = @line_starts[span.last_line]
+  head_end = if @first_word(span.from, line_end) is some(word) { word + 1 } else { line_end }
+  tail_start = @last_word(line_start, span.to) else line_start
+  between = if head_end < tail_start { " … " } else { " " }
+  "{@quote(span.from, head_end)}{between}{@quote(tail_start, span.to)}"
 }
 
 // A point is a caret beside the nearest word of its line.

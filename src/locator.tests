@@ -24,6 +24,13 @@ test "only a word's own line counts" {
   expect located.lemma(across) == "sea … the²"
 }
 
+test "a span over several lines quotes from its first and its last" {
+  located = locator_for("sea sea —\nsea sea land\n— on")
+  expect located.lemma(located.span(0, 2, 3).through(located.span(1, 0, 3))) == "— … land"
+  expect located.lemma(located.span(1, 1, 3).through(located.span(2, 0, 1))) == "sea² … —"
+  expect located.lemma(located.span(0, 2, 3).through(located.span(1, 0, 1))) == "— sea¹"
+}
+
 test "a span of more than two words is given by its ends" {
   expect lemma_in("we came, saw and left.", 1, 4) == "came, saw"
   expect lemma_in("we came, saw and left.", 0, 4) == "we … saw"
