@@ -59,7 +59,7 @@ pub fn compare(readings: [Reading], printed: [Token]) -> Difference? {
   }
 
   if readings.all(reading => reading is :lost or has_wording(reading, printed)) { return none }
-  margins = with_a_word(readings, printed, common_margins(readings, printed))
+  margins = widen_to_words(readings, printed, common_margins(readings, printed))
   Difference { margins, entries: group(readings, printed, margins) }
 }
 
@@ -112,26 +112,27 @@ fn common_suffix(a: [Token], b: [Token]) -> Size {
   size
 }
 
-// Bare punctuation is hard to find and to read, so a note on it takes in the words beside it.
-fn with_a_word(readings: [Reading], printed: [Token], margins: Margins) -> Margins {
+// Punctuation at the edge of a note is hard to read, and doesn't show how it's spaced. So the note
+// takes in the word beyond it, if the passage has one.
+fn widen_to_words(readings: [Reading], printed: [Token], margins: Margins) -> Margins {
   claim result.before <= margins.before and result.after <= margins.after
-
-  if not readings.any(
-    reading => reading is :reads(wording) and is_bare_punctuation(margins.inside(wording.value))
-  ) {
-    return margins
-  }
 
   previous_word = printed[..margins.before].find_last_where(token => token.is_word())
   next_word = printed.last_items(margins.after).find_where(token => token.is_word())
-  Margins {
-    before: previous_word else margins.before,
-    after: if next_word is some(at) { margins.after - at - 1 } else { margins.after },
-  }
-}
+  var widened = margins
+  for reading in readings {
+    :reads(wording) = reading else continue
+    disputed = margins.inside(wording.value)
+    if disputed.first() is some(first) and not first.is_word() and previous_word is some(at) {
+      widened.before = at
+    }
 
-fn is_bare_punctuation(wording: [Token]) -> Bool {
-  not wording.is_empty() and not tokens.has_word(wording)
+    if disputed.last() is some(last) and not last.is_word() and next_word is some(at) {
+      widened.after = margins.after - at - 1
+    }
+  }
+
+  widened
 }
 
 fn variant_of(reading: Reading, margins: Margins) -> Variant {

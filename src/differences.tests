@@ -37,3 +37,7 @@ test "a difference in punctuation keeps a word" {
   expect margins_of(["we sailed,", each("we sailed.", "we sailed")]) == (1, 0)
   expect margins_of(["Go home", "“Go home"]) == (0, 1)
 }
+
+test "a difference in spacing alone can be seen" {
+  expect margins_of(["we sailed — then home", "we sailed— then home", "we sailed away"]) == (1, 0)
+}
