@@ -110,13 +110,14 @@ fn Locator.lemma_across_lines(self, span: Span) -> Text {
   "{@quote(span.from, head_end)}{between}{@quote(tail_start, span.to)}"
 }
 
-// A point is a caret beside the nearest word of its line.
+// A point is a caret beside the nearest word of its line, or failing that the nearest sign.
 fn Locator.lemma_of_point(self, line: Size, at: Size) -> Text {
   start = @line_starts[line]
   end = @line_starts[line + 1]
   if @last_word(start, at) is some(word) { return "{@quote(word, at)} ^" }
   if @first_word(at, end) is some(word) { return "^ {@quote(at, word + 1)}" }
-  "{@quote(start, at)} ^ {@quote(at, end)}".trim()
+  if start < at { return "{@quote(at - 1, at)} ^" }
+  if at < end { "^ {@quote(at, at + 1)}" } else { "^" }
 }
 
 fn Locator.first_word(self, from: Size, to: Size) -> Size? {

@@ -49,7 +49,8 @@ test "a word's own superscript is set apart" {
 test "a point follows the word before it, or else comes before the first" {
   expect lemma_in("on and on, home", 4, 4) == "on², ^"
   expect lemma_in("“on and on", 1, 1) == "^ on¹"
-  expect lemma_in("* *", 1, 1) == "*¹ ^ *²"
+  expect lemma_in("* *", 1, 1) == "*¹ ^"
+  expect lemma_in("* *", 0, 0) == "^ *¹"
   expect lemma_in(`{A:}`, 0, 0) == "^"
 }
 
