@@ -1,0 +1,30 @@
+#!/bin/sh
+# Runs both commands on a text far longer than a book, with 26 copies, in short lines and in one.
+set -eu
+
+repeats=50000
+sentence='we left the port with {*: the | B: a | C:} fleet {lost D} in May. {resumes D}'
+
+# Writes the text, with the given separator after each sentence.
+write_text() {
+  awk -v repeats=$repeats -v sentence="$sentence" -v ORS="$1" 'BEGIN {
+    for (code = 65; code <= 90; code++) printf "@copy %c\n", code
+    for (i = 0; i < repeats; i++) print sentence
+  }' > text
+}
+
+expect_count() {
+  count=$(grep -oF -- "$2" out | wc -l)
+  [ "$count" -eq "$1" ] || { echo "expected '$2' $1 times, but got $count"; exit 1; }
+}
+
+for separator in '\n' ' '; do
+  write_text "$separator"
+  "$PROGRAM" recover D text > out
+  expect_count $repeats 'we left the port with the fleet ⟨***⟩'
+  "$PROGRAM" edition A text > out
+  expect_count $repeats '] a B; om. C'
+  expect_count $repeats '] lac. D'
+done
+
+expect_count 1 '1  the¹⁰⁰⁰⁰⁰] a B; om. C'
