@@ -156,7 +156,7 @@ fn Parser.add_common_passage(edit self) {
 fn Parser.read_text(edit self, ends: AsciiSet) -> Text {
   var text = ""
   while @scanner.peek_byte() is some(next) and not ends.has(next) {
-    if next == '\\' and @scanner.rest.get(1) is some('{' | '}' | '|' | '\\' | '#' | '@') {
+    if next == '\\' and @scanner.rest.get(1) is some('{' | '}' | '|' | ':' | '\\' | '#' | '@') {
       _ = @scanner.next()
     }
 
@@ -237,8 +237,19 @@ fn Parser.read_wording(edit self, place_start: Size) -> Text {
     }
 
     if next is some('|' | '}') { return words.join(" ") }
+    if @is_at_label() {
+      fail @scanner.error(`expected | before this reading; for a colon in the text, write \:`)
+    }
+
     words.push(@read_text(ends_word_in_place))
   }
+}
+
+// If a forgotten | went unnoticed, `{*: May B: June}` would give every copy "May B: June".
+fn Parser.is_at_label(self) -> Bool {
+  var ahead = copy @scanner
+  name = ahead.eat_chars_while(c => c == '*' or @collation.letters().has(c))
+  not name.is_empty() and ahead.eat(":")
 }
 
 fn Parser.is_all_lost(self) -> Bool { @lost.size == @collation.manuscripts.size }

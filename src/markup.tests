@@ -71,6 +71,12 @@ test "mistakes in who has a reading" {
     == `4:2: a reading begins with its copies and a colon, as in "A B:" or "*:"`
 }
 
+test "a forgotten | doesn't turn a label into words" {
+  expect mistake_in(header + each(`{*: May B: June}`, `{*: May BC:}`, `{B: May *: June}`))
+    == `4:9: expected | before this reading; for a colon in the text, write \:`
+  expect recovered(`{*: item B\: Acre: salt | B:}`)[0] == "item B: Acre: salt"
+}
+
 test "mistakes in braces and characters" {
   expect mistake_in(header + each("a \{*: x", "a \{*: x\n\ny}"))
     == "4:3: this place has no closing }"
