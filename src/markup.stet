@@ -6,10 +6,10 @@ import ./collation { Collation, Line, Manuscript, Passage, Reading }
 import ./labels { Label }
 import ./tokens { Token }
 
-const blanks = ascii_set(" \t\r")
-const whitespace = ascii_set(" \t\r\n")
-const ends_plain_text = ascii_set(" \t\r\n\{}")
-const ends_word_in_place = ascii_set(" \t\r\n\{}|")
+const blanks = ascii_set(" \t")
+const whitespace = ascii_set(" \t\n")
+const ends_plain_text = ascii_set(" \t\n\{}")
+const ends_word_in_place = ascii_set(" \t\n\{}|")
 const keyword_letters = ascii_set_where(c => c is 'a'..='z')
 
 // The keywords of `{lost B}` and `{resumes B}`.
@@ -26,7 +26,8 @@ type Parser {
 
 // Fails with a scan.ParseError at the first mistake.
 pub fn parse(text: Str) -> Collation {
-  var parser = Parser { scanner: scan.new(text.trim_prefix("\u{feff}")) }
+  normalized = text.trim_prefix("\u{feff}").replace("\r\n", "\n").replace("\r", "\n")
+  var parser = Parser { scanner: scan.new(normalized) }
   parser.refuse_control_characters()
   var starts_paragraph = false
   while not parser.scanner.is_at_end() {

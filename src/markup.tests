@@ -35,6 +35,11 @@ test "lines and paragraphs are kept, but not comments or lines that a copy omits
   expect recovered(body)[1] == "one\ntwo too\n\nfour"
 }
 
+test "a line may end in any system's way" {
+  text = "@copy A\none\ntwo\n".replace("\n", each("\n", "\r\n", "\r"))
+  expect parse(text).recover(0) == "one\ntwo\n"
+}
+
 test "a place may be typed over several lines" {
   expect recovered("to \{A: the\n  sea\n | BC: land\n} at last")
     == ["to the sea at last", "to land at last", "to land at last"]
