@@ -19,3 +19,21 @@
 5. A note about a word repeated on its line says which occurrence it means.
 6. An edition has its base copy's words wherever that survives, and never passes off another copy's
    words as the base's.
+
+## Other rules
+- Only the first mistake in a text is reported, and nothing else is printed. Control characters are
+  a mistake.
+- Copies' letters may be in any alphabet, and `a` isn't `A`.
+- Readings are compared exactly, so case, spelling and punctuation all make a disagreement. A run of
+  spaces is one space, and so is a line break inside braces.
+- Blank lines, comments and lines that only mark where a loss begins or ends have no number, unless
+  a gap with no text in it falls there. A line that the base omits keeps its number, and is empty.
+- A recovered copy has no line numbers, and leaves out the lines of which it has nothing.
+- Occurrences are of whole words. An apostrophe or a hyphen inside a word is part of it, so "sea's"
+  and "sea-road" aren't occurrences of "sea".
+- A note leaves out the words with which all of a place's readings begin or end, except one beside
+  disputed punctuation. It quotes at most two of the edition's words.
+- Places that touch share a note, and so do neighboring places that the same copies omit.
+- A reading that could be taken for part of the note, such as one with a semicolon, is in “ ”.
+- Loss marks count in the order typed. If the last survivor breaks off before another copy resumes,
+  the edition has a gap there.
