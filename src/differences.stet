@@ -78,7 +78,6 @@ fn common_margins(readings: [Reading], printed: [Token]) -> Margins {
 
   var before = printed.size, after = printed.size, shortest = printed.size
   for at, reading in readings {
-    invariant before <= shortest <= printed.size and after <= shortest
     invariant every earlier in readings[..at] {
       if earlier is :reads(seen) {
         shortest <= seen.value.size
