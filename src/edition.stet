@@ -32,6 +32,13 @@ fn lay_out(passages: [Passage], base: Size) -> Line {
     is_faithful(result, result.segments[at], passage.readings, base)
   }
 
+  // The passages follow one another, and the line has nothing else.
+  claim every at, segment in result.segments {
+    segment.from == if at == 0 { 0 } else { result.segments[at - 1].to }
+  }
+
+  claim result.tokens.size == (result.segments.last()?.to else 0)
+
   var line = Line {}
   for passage in passages {
     from = line.tokens.size
