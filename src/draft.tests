@@ -1,0 +1,141 @@
+// Makes up a marked text, and keeps what each copy really says. It follows README.md and NOTES.md,
+// and calls none of the program's code.
+import ./reader
+
+pub const letters: List<Text> = ["A", "B", "C"]
+
+// In a wording, this stands beside a sign that closes up, and takes away the space there.
+const tie = "‿"
+
+// With so few words, most lines repeat one.
+pub table Word | text: Str {
+  the          | "the"
+  capital_the  | "The"
+  sea          | "sea"
+  sea_comma    | "sea,"
+  comma        | ","
+}
+
+pub type Manuscript = Int where 0 <= it <= 2
+pub type Phrase = List<Word> where it.size <= 4
+
+pub type Step =
+  | common(Word)
+  | place(phrases: [Phrase; 3], ends_with_comma: Bool)
+  | omission(Word, Manuscript)
+  | lose_or_resume(Manuscript)
+  | new_line
+  | new_paragraph
+  | comment
+
+// What each copy has from one space in the marked text to the next, or none if it's lost.
+data Stretch { wordings: List<Text?> }
+
+data Line { starts_paragraph: Bool, stretches: List<Stretch> = [] }
+
+pub type Draft {
+  pub readonly text: Text = "@copy A\n@copy B\n@copy C\n",
+  lines: List<Line> = [],
+  is_lost: [Bool; 3] = [false; 3],
+  owes_gap: [Bool; 3] = [false; 3],
+  starts_line: Bool = true,
+  starts_paragraph: Bool = false,
+}
+
+pub fn Draft.new(steps: [Step]) -> Draft {
+  var draft = Draft {}
+  for step in steps { draft.apply(step) }
+
+  // A loss after the last word goes at the end of the last line.
+  draft.starts_line = draft.lines.is_empty()
+  if draft.owes_gap.has(true) { draft.keep(["", "", ""]) }
+  draft
+}
+
+fn Draft.apply(edit self, step: Step) {
+  match step {
+    :common(word) => if @is_lost.has(false) {
+      @text.add("{word.text} ")
+      @keep(List.filled(3, copy word.text))
+    }
+    :place(phrases, ends_with_comma) => {
+      readings = phrases.map(phrase => phrase.map(word => word.text).join(" "))
+      @type_place(readings, if ends_with_comma { "," } else { "" })
+    }
+    :omission(word, omitter) => {
+      @type_place(
+        List.filled_by(3, index => if index == omitter { Text() } else { copy word.text }),
+        "",
+      )
+    }
+    :lose_or_resume(index) => @lose_or_resume(index)
+    :new_line => @end_line()
+    :new_paragraph => for _ in 0..2 { @end_line() }
+    :comment => {
+      if not @text.ends_with("\n") { @end_line() }
+      @text.add("# the \{sea\n")
+    }
+  }
+}
+
+fn Draft.end_line(edit self) {
+  if @text.ends_with("\n") { @starts_paragraph = true }
+  @text.add("\n")
+  @starts_line = true
+}
+
+fn Draft.lose_or_resume(edit self, index: Manuscript) {
+  resumes = @is_lost[index]
+  @text.add("\{{if resumes { "resumes" } else { "lost" }} {letters[index]}} ")
+  if resumes and (@owes_gap[index] or not @is_lost.has(false)) { @keep(["", "", ""]) }
+  @is_lost[index] = not resumes
+  @owes_gap[index] = not resumes
+}
+
+fn Draft.type_place(edit self, readings: [Text], ending: Str) {
+  var typed = List<Text>(), has_word = false
+  for index, reading in readings {
+    if @is_lost[index] { continue }
+    typed.push("{if typed.is_empty() { "*" } else { letters[index] }}: {reading}")
+    if reading.bytes.any(c => c.is_letter()) { has_word = true }
+  }
+
+  if typed.is_empty() { return }
+  @text.add("\{{typed.join(" | ")}}{ending} ")
+  @keep(readings.map(reading => {
+    closes_up = has_word and reading.is_empty() and not ending.is_empty()
+    if closes_up { tie + ending } else { reading + ending }
+  }))
+}
+
+// Records what the survivors have next.
+fn Draft.keep(edit self, wordings: [Text]) {
+  if @starts_line { @lines.push(Line { starts_paragraph: @starts_paragraph }) }
+  surviving = List.filled_by(3, at => if @is_lost[at] { none } else { some(copy wordings[at]) })
+  @lines[@lines.size - 1].stretches.push(Stretch { wordings: surviving })
+  (@starts_line, @starts_paragraph, @owes_gap) = (false, false, [false; 3])
+}
+
+fn spaced(wordings: [Text]) -> Text {
+  loose = wordings.filter(wording => not wording.is_empty()).join(" ")
+  loose.replace(" {tie}", tie).replace("{tie} ", tie).replace(tie, "")
+}
+
+// Returns a copy as it should be recovered, to the last space and line break.
+pub fn Draft.wording(self, index: Size) -> Text {
+  var paragraphs: List<Text> = [""], was_lost = false
+  for line in @lines {
+    if line.starts_paragraph { paragraphs.push("") }
+    var shown = List<Text>()
+    for stretch in line.stretches {
+      wording = stretch.wordings[index]
+      if wording is not none or not was_lost { shown.push(wording else reader.gap) }
+      was_lost = wording is none
+    }
+
+    row = spaced(shown)
+    if not row.is_empty() { paragraphs[paragraphs.size - 1].add("{row}\n") }
+  }
+
+  paragraphs.filter(paragraph => not paragraph.is_empty()).join("\n")
+}
