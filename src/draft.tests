@@ -1,6 +1,6 @@
 // Makes up a marked text, and keeps what each copy really says. It follows README.md and NOTES.md,
 // and calls none of the program's code.
-import ./reader
+import ./reader { Credit, Piece }
 
 pub const letters: List<Text> = ["A", "B", "C"]
 
@@ -138,4 +138,48 @@ pub fn Draft.wording(self, index: Size) -> Text {
   }
 
   paragraphs.filter(paragraph => not paragraph.is_empty()).join("\n")
+}
+
+fn Stretch.pieces(self, index: Size, line: Int) -> List<Piece> {
+  reader.pieces((@wordings[index] else reader.gap).replace(tie, ""), line)
+}
+
+// Returns a copy's words, signs and gaps, with the lines that an edition gives them.
+pub fn Draft.pieces(self, index: Size) -> List<Piece> {
+  var pieces = List<Piece>()
+  for at, line in @lines {
+    for stretch in line.stretches { pieces += stretch.pieces(index, at + 1) }
+  }
+
+  pieces
+}
+
+// Returns what an edition should print: the base's words, or else the first survivor's.
+pub fn Draft.credits(self, base: Size) -> List<Credit> {
+  var credits = List<Credit>()
+  for at, line in @lines {
+    for stretch in line.stretches {
+      first_survivor = stretch.wordings.find_where(wording => wording is not none)
+      source = if stretch.wordings[base] is none { first_survivor } else { some(base) }
+      for piece in stretch.pieces(source else base, at + 1) {
+        credits.push(Credit {
+          text: piece.text,
+          line: piece.line,
+          source: source.map(index => letters[index]),
+        })
+      }
+    }
+  }
+
+  credits
+}
+
+// Returns the number of the first line of each paragraph but the first.
+pub fn Draft.paragraph_starts(self) -> List<Int> {
+  var numbers = List<Int>()
+  for at, line in @lines {
+    if at > 0 and line.starts_paragraph { numbers.push(at + 1) }
+  }
+
+  numbers
 }

@@ -1,68 +1,115 @@
 // A reader who has only a printed edition, and rebuilds a copy from it as README.md says to. It
-// calls none of the program's code, and the only punctuation that it knows is the comma.
+// calls none of the program's code.
 
 pub const gap = "⟨***⟩"
 
-// A word or a comma, with its line and, if it's repeated there, which occurrence it is.
-data Printed { text: Text, line: Int, number: Text, follows_space: Bool }
+const superscripts: List<Char> = "⁰¹²³⁴⁵⁶⁷⁸⁹".char_list()
 
-pub fn pieces(text: Str) -> List<Text> { text.replace(",", " , ").words().map(word => copy word) }
+// A word, a sign or a gap.
+pub data Piece {
+  text: Text,
+  line: Int,
+  follows_space: Bool,
+  is_bracketed: Bool = false,
+  number: Text = "",  // which occurrence it is, if that's known and it's repeated
+}
 
-// Two gaps in a row say no more than one.
-pub fn with_gaps_merged(words: [Text]) -> List<Text> {
+// A note, with the range of pieces that its lemma stands for.
+data Note { line: Int, from: Size, to: Size, remark: Text, lender: Text? }
+
+pub type Page {
+  pieces: List<Piece> = [],
+  notes: List<Note> = [],
+  pub readonly after_blank_rows: List<Int> = [],  // the numbers of those lines
+}
+
+fn is_letter(c: Char) -> Bool { c is 'a'..='z' | 'A'..='Z' }
+
+pub fn pieces(text: Str, line: Int = 0) -> List<Piece> {
+  chars = text.replace(gap, "□").char_list()
+  var found = List<Piece>(), follows_space = true, is_bracketed = false
+  for at, c in chars {
+    if c == ' ' {
+      follows_space = true
+    } else if c is '⟨' | '⟩' {
+      expect is_bracketed == (c == '⟩')
+      is_bracketed = c == '⟨'
+    } else if superscripts.has(c) {
+      found[found.size - 1].number.push_char(c)
+    } else if at > 0 and is_letter(chars[at - 1]) and is_letter(c) {
+      found[found.size - 1].text.push_char(c)
+    } else {
+      found.push(Piece { text: "{c}".replace("□", gap), line, follows_space, is_bracketed })
+      follows_space = false
+    }
+  }
+
+  expect not is_bracketed and not text.contains("⟨⟩")
+  found
+}
+
+// Returns each piece's text and line. A gap has no line, and two in a row say no more than one.
+pub fn outline(listed: [Piece]) -> List<Text> {
   var merged = List<Text>()
-  for word in words {
-    if word != gap or merged.last() != gap { merged.push(word) }
+  for piece in listed {
+    if piece.text != gap {
+      merged.push("{piece.line} {piece.text}")
+    } else if merged.last() != gap {
+      merged.push(gap)
+    }
   }
 
   merged
 }
 
+pub fn Page.new(printed: Str) -> Page {
+  (text, notes) = printed.cut_text("Notes\n")
+  var page = Page {}
+  rows = text.lines()
+  for at, row in rows {
+    (margin, body) = row.trim().cut(' ')
+    line = margin.to_int() else continue
+    page.pieces += numbered(pieces(body else "", line))
+    if line > 1 and rows[at - 1].is_empty() { page.after_blank_rows.push(line) }
+  }
+
+  page.notes = (notes else "").lines().map(row => read_note(page.pieces, row))
+  page
+}
+
 fn superscript(number: Int) -> Text {
-  digit = "{"⁰¹²³⁴⁵⁶⁷⁸⁹".char_list()[number % 10]}"
+  digit = "{superscripts[number % 10]}"
   if number < 10 { digit } else { superscript(number / 10) + digit }
 }
 
-fn read_text(page: Str) -> List<Printed> {
-  var printed = List<Printed>()
-  for row in page.lines() {
-    (margin, body) = row.trim().cut(' ')
-    line = margin.to_int() else continue
-    plain = (body else "").replace("⟨", "").replace("⟩", "").replace("***", gap)
-    words = pieces(plain)
-    follows_space =
-      plain.words().list().flat_map(chunk => List.filled_by(pieces(chunk).size, at => at == 0))
-    for at, text in words {
-      total = words.count(other => other.equals_no_case_ascii(text))
-      earlier = words[..at].count(other => other.equals_no_case_ascii(text))
-      printed.push(Printed {
-        text,
-        line,
-        number: if total > 1 { superscript(earlier + 1) } else { "" },
-        follows_space: follows_space[at],
-      })
-    }
-  }
-
-  printed
+fn numbered(line: [Piece]) -> List<Piece> {
+  List.filled_by(line.size, at => {
+    total = line.count(other => other.text.equals_no_case_ascii(line[at].text))
+    earlier = line[..at].count(other => other.text.equals_no_case_ascii(line[at].text))
+    Piece { ..line[at], number: if total > 1 { superscript(earlier + 1) } else { "" } }
+  })
 }
 
-// A comma's number stays with it.
-fn quoted_pieces(quotation: Str) -> List<Text> {
-  quotation.replace(",", " ,").words().map(word => copy word)
+fn read_note(printed: [Piece], row: Str) -> Note {
+  (line_numbers, some(rest)) = row.cut(' ') else panic("a note has only a number")
+  (lemma, some(ending)) = rest.trim().cut_text("] ") else panic("a note has no lemma")
+  (remark, lender) = ending.cut_text(" (text from ")
+  lines =
+    line_numbers.split_text("–").map(digits => digits.to_int() else panic("not a line number"))
+  (from, to) = locate(printed, lemma, lines[0], lines[lines.size - 1])
+  expect lender is none or from < to
+  Note { line: lines[0], from, to, remark, lender: lender.map(name => copy name.trim_suffix(")")) }
 }
 
 // Returns the one range that a quotation fits. A repeated word fits only with its number.
-fn find(printed: [Printed], quotation: Str, first_line: Int, last_line: Int) -> (Size, Size) {
-  quoted = quoted_pieces(quotation)
+fn find(printed: [Piece], quotation: Str, first_line: Int, last_line: Int) -> (Size, Size) {
+  quoted = pieces(quotation)
   var ranges = List<(Size, Size)>()
   for from in 0..=printed.size - quoted.size {
     to = from + quoted.size
     var fits = printed[from].line == first_line and printed[to - 1].line == last_line
-    for at, item in printed[from..to] {
-      if quoted[at] != item.text + item.number and not (quoted[at] == "," and item.text == ",") {
-        fits = false
-      }
+    for at, piece in printed[from..to] {
+      if not quoted[at].can_mean(piece) { fits = false }
     }
 
     if fits { ranges.push((from, to)) }
@@ -72,10 +119,14 @@ fn find(printed: [Printed], quotation: Str, first_line: Int, last_line: Int) -> 
   ranges[0]
 }
 
-fn locate(printed: [Printed], line_numbers: Str, lemma: Str) -> (Size, Size) {
-  lines =
-    line_numbers.split_text("–").map(digits => digits.to_int() else panic("not a line number"))
-  (first, last) = (lines[0], lines[lines.size - 1])
+fn Piece.is_sign(self) -> Bool { @text != gap and not @text.chars.any(is_letter) }
+
+fn Piece.can_mean(self, printed: Piece) -> Bool {
+  @text == printed.text and (@number == printed.number or (@is_sign() and @number.is_empty()))
+}
+
+fn locate(printed: [Piece], lemma: Str, first: Int, last: Int) -> (Size, Size) {
+  expect pieces(lemma).count(piece => not piece.is_sign()) <= 2
   if lemma.cut('^') is (before, some(after)) {
     start = if lemma == "^" {
       printed.count(item => item.line < first)
@@ -83,7 +134,7 @@ fn locate(printed: [Printed], line_numbers: Str, lemma: Str) -> (Size, Size) {
       find(printed, before + after, first, last).0
     }
 
-    point = start + quoted_pieces(before).size
+    point = start + pieces(before).size
     return (point, point)
   }
 
@@ -96,7 +147,7 @@ fn locate(printed: [Printed], line_numbers: Str, lemma: Str) -> (Size, Size) {
 
 // Returns what a note puts in place of its lemma for this copy, or none if it doesn't name it.
 fn replacement(remark: Str, letter: Str) -> Text? {
-  for entry in remark.cut_text(" (text from").0.split_text("; ") {
+  for entry in remark.split_text("; ") {
     (variant, some(letters)) = entry.cut_last(' ') else panic("an entry names no copies")
     if not letters.contains(letter) { continue }
     return match variant {
@@ -109,29 +160,44 @@ fn replacement(remark: Str, letter: Str) -> Text? {
   none
 }
 
-pub fn rebuild(page: Str, letter: Str) -> List<Text> {
-  (text, notes) = page.cut_text("Notes\n")
-  printed = read_text(text)
-  var added_before = List.filled(printed.size + 1, List<Text>())
-  var in_place_of = printed.map(item => pieces(item.text))
-  for note in (notes else "").lines() {
-    (line_numbers, some(rest)) = note.cut(' ') else panic("a note has only a number")
-    (lemma, some(remark)) = rest.trim().cut_text("] ") else panic("a note has no lemma")
-    (from, to) = locate(printed, line_numbers, lemma)
-    wording = replacement(remark, letter) else continue
+pub fn Page.rebuild(self, letter: Str) -> List<Piece> {
+  var added_before = List.filled(@pieces.size + 1, List<Piece>())
+  var in_place_of = @pieces.map(piece => List.filled(1, piece))
+  for note in @notes {
+    (from, to) = (note.from, note.to)
+    wording = replacement(note.remark, letter) else continue
 
     // A copy is only named where it's lost, or where the reader can see a difference.
     spaced =
-      printed[from..to].map(item => if item.follows_space { " {item.text}" } else { item.text })
+      @pieces[from..to].map(piece => if piece.follows_space { " {piece.text}" } else { piece.text })
     expect wording == gap or wording != spaced.join("").trim()
-    words = pieces(wording)
+    words = pieces(wording, note.line)
     if from == to { added_before[from].extend(words) }
     for at in from..to {
       in_place_of[at] = if at == from { words } else { [] }
     }
   }
 
-  var rebuilt = List<Text>()
+  var rebuilt = List<Piece>()
   for at, words in in_place_of { rebuilt += added_before[at] + words }
-  with_gaps_merged(rebuilt + added_before[printed.size])
+  rebuilt + added_before[@pieces.size]
+}
+
+// A printed piece, and the copy that it's from. A gap is from none.
+pub data Credit { text: Text, line: Int, source: Text? }
+
+// Says whose each piece is, going by the brackets and the notes, which have to agree.
+pub fn Page.credits(self, base: Str) -> List<Credit> {
+  List.filled_by(@pieces.size, at => {
+    piece = @pieces[at]
+    lenders = @notes.filter(note => note.from <= at < note.to).filter_map(note => note.lender)
+    expect lenders.size == if piece.is_bracketed { 1 } else { 0 }
+    expect not lenders.has(base)
+    source: Text = if piece.is_bracketed { lenders[0] } else { base }
+    Credit {
+      text: piece.text,
+      line: piece.line,
+      source: if piece.text == gap { none } else { source },
+    }
+  })
 }

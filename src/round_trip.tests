@@ -1,12 +1,14 @@
 // Checks both commands against made-up texts, in which each copy's wording is known.
 import ./draft { Draft, Manuscript, Step, letters }
 import ./markup
-import ./reader
+import ./reader { Page, outline }
 import ./report
 
 type SlipSize = Int where 0 <= it <= 3
 
-fn words_of(wording: Str) -> List<Text> { reader.with_gaps_merged(reader.pieces(wording)) }
+fn edition_of(drafted: Draft, base: Size) -> Page {
+  Page(report.render(markup.parse(drafted.text), base))
+}
 
 test "a recovered copy has its own words, gaps, spacing, lines and paragraphs" (steps: List<Step>) {
   drafted = Draft(steps)
@@ -16,10 +18,23 @@ test "a recovered copy has its own words, gaps, spacing, lines and paragraphs" (
 
 test "a reader can rebuild every copy from any edition" (steps: List<Step>, base: Manuscript) {
   drafted = Draft(steps)
-  page = report.render(markup.parse(drafted.text), base)
+  page = edition_of(drafted, base)
   for index, letter in letters {
-    expect reader.rebuild(page, letter) == words_of(drafted.wording(index))
+    expect outline(page.rebuild(letter)) == outline(drafted.pieces(index))
   }
+}
+
+test "an edition brackets just the borrowed words, and says whose they are" (
+  steps: List<Step>,
+  base: Manuscript,
+) {
+  drafted = Draft(steps)
+  expect edition_of(drafted, base).credits(letters[base]) == drafted.credits(base)
+}
+
+test "an edition has the editor's paragraphs" (steps: List<Step>, base: Manuscript) {
+  drafted = Draft(steps)
+  expect edition_of(drafted, base).after_blank_rows == drafted.paragraph_starts()
 }
 
 test "a text with a slip in it is read or refused, and never crashes" (
