@@ -34,6 +34,7 @@
 - A note leaves out the words with which all of a place's readings begin or end, except one beside
   disputed punctuation. It quotes at most two of the edition's words.
 - Places that touch share a note, and so do neighboring places that the same copies omit.
-- A reading that could be taken for part of the note, such as one with a semicolon, is in “ ”.
+- A reading that could be taken for part of the note, such as one with a semicolon, is in “ ”. So is
+  one that begins with a “ of its own.
 - Loss marks count in the order typed. If the last survivor breaks off before another copy resumes,
   the edition has a gap there.

@@ -8,12 +8,18 @@ pub const letters: List<Text> = ["A", "B", "C"]
 const tie = "‿"
 
 // With so few words, most lines repeat one.
-pub table Word | text: Str {
-  the          | "the"
-  capital_the  | "The"
-  sea          | "sea"
-  sea_comma    | "sea,"
-  comma        | ","
+pub table Word  | text: Str {
+  the           | "the"
+  capital_the   | "The"
+  sea           | "sea"
+  sea_comma     | "sea,"
+  comma         | ","
+  semicolon     | ";"
+  sea_semicolon | "sea;"
+  open_quote    | "“"
+  quote_the     | "“the"
+  close_quote   | "”"
+  lake          | "lac."
 }
 
 pub type Manuscript = Int where 0 <= it <= 2

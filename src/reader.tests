@@ -145,19 +145,36 @@ fn locate(printed: [Piece], lemma: Str, first: Int, last: Int) -> (Size, Size) {
   find(printed, lemma, first, last)
 }
 
-// Returns what a note puts in place of its lemma for this copy, or none if it doesn't name it.
-fn replacement(remark: Str, letter: Str) -> Text? {
-  for entry in remark.split_text("; ") {
-    (variant, some(letters)) = entry.cut_last(' ') else panic("an entry names no copies")
-    if not letters.contains(letter) { continue }
-    return match variant {
-      "om." => ""
-      "lac." => gap
-      else => variant.trim_prefix("add. ")
-    }
+// Reads a remark's first entry. Returns what it puts in place of the lemma, the copies that have
+// that, and the entries after it.
+fn read_entry(remark: Str) -> (Text, Str, Str) {
+  entry = remark.trim_prefix("add. ")
+  if entry.strip_prefix("“") is some(quoted) {
+    end = ["” A", "” B", "” C"].filter_map(closing => quoted.find_bytes(closing)).min()
+      else panic("a quoted reading has no end")
+    (letters, rest) = quoted[end..].trim_prefix("” ").cut_text("; ")
+    return (quoted[..end], letters, rest else "")
   }
 
-  none
+  (first, rest) = entry.cut_text("; ")
+  (variant, some(letters)) = first.cut_last(' ') else panic("an entry names no copies")
+  wording = match variant {
+    "om." => ""
+    "lac." => gap
+    else => variant
+  }
+
+  (wording, letters, rest else "")
+}
+
+// Returns what a note puts in place of its lemma for this copy, or none if it doesn't name it.
+fn replacement(remark: Str, letter: Str) -> Text? {
+  if remark.is_empty() { return none }
+  (wording, letters, rest) = read_entry(remark)
+  later = replacement(rest, letter)
+  if not letters.contains(letter) { return later }
+  expect later is none
+  wording
 }
 
 pub fn Page.rebuild(self, letter: Str) -> List<Piece> {

@@ -83,10 +83,13 @@ fn variant_text(variant: Variant, is_addition: Bool) -> Text {
   }
 }
 
-// Quotes a copy's words if they could be taken for part of the note itself.
+// Quotes a copy's words if they could be taken for part of the note itself. That includes a “ of
+// their own, so one that begins a reading is always ours.
 fn cited(words: [Token]) -> Text {
   wording = tokens.join(words)
-  is_confusing =
-    wording.has(';') or wording.has(']') or abbreviations.any(short => wording.starts_with(short))
+  is_confusing = wording.has(';')
+    or wording.has(']')
+    or wording.starts_with("“")
+    or abbreviations.any(short => wording.starts_with(short))
   if is_confusing { "“{wording}”" } else { wording }
 }

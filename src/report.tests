@@ -44,6 +44,16 @@ test "a reading can't pass for a loss or for two readings" {
   expect notes_on(`au {*: port | B: lac. | C: x D; y}`) == ["1 port] “lac.” B; “x D; y” C"]
 }
 
+test "a copy's own quotation marks can't pass for the note's" {
+  expect notes_on(`{*: sea | B: “land | C: sky”}`) == ["1 sea] ““land” B; sky” C"]
+  expect notes_on(`{*: sea | C: land B; sky}`) == ["1 sea] “land B; sky” C"]
+  expect notes_on(`{*: port | B: lac. | C: “lac.”}`) == ["1 port] “lac.” B; ““lac.”” C"]
+}
+
+test "a reading can't pass for an omission, an addition or the end of a lemma" {
+  expect notes_on(`{*: sea | B: om. | C: add. x | D: x]}`) == ["1 sea] “om.” B; “add. x” C; “x]” D"]
+}
+
 test "a loss has a note of its own, even where the survivors agree" {
   expect notes_on("the sea \{lost B D} and the\nland and the \{resumes B D} sky of the north")
     == ["1–2 and … the¹] lac. BD"]
