@@ -22,9 +22,11 @@ pub fn read(pieces: [Piece], manuscript: Size) -> List<Token>? {
     })
   }
 
+  text = parts.join("")
+  var wording = tokens.split(text)
+  if wording.is_empty() or tokens.could_continue_word(text) { return wording }
+
   // Punctuation that touched an omitted word closes up to the word beyond it.
-  var wording = tokens.split(parts.join(""))
-  if wording.is_empty() { return wording }
   last = wording.size - 1
   if pieces[0].omits_word(manuscript) and wording[0].kind is :punctuation(_, touches_right) {
     wording[0].kind = :punctuation(true, touches_right)

@@ -19,16 +19,26 @@ pub table Word  | text: Str {
   open_quote    | "“"
   quote_the     | "“the"
   close_quote   | "”"
+  hyphen        | "-"
+  apostrophe    | "'"
+  possessive    | "'s"
+  hyphen_sea    | "-sea"
+  sea_road      | "sea-road"
   lake          | "lac."
 }
 
 pub type Manuscript = Int where 0 <= it <= 2
 pub type Phrase = List<Word> where it.size <= 4
 
+pub type Place = readings([Phrase; 3]) | omission(Word, Manuscript)
+
+// Parts are typed with no space between them.
+pub type Part = plain(Word) | place(Place)
+
 pub type Step =
   | common(Word)
-  | place(phrases: [Phrase; 3], ends_with_comma: Bool)
-  | omission(Word, Manuscript)
+  | place(Place)
+  | touched_place(before: Word?, Place, after: Word?)
   | lose_or_resume(Manuscript)
   | new_line
   | new_paragraph
@@ -60,19 +70,13 @@ pub fn Draft.new(steps: [Step]) -> Draft {
 
 fn Draft.apply(edit self, step: Step) {
   match step {
-    :common(word) => if @is_lost.has(false) {
-      @text.add("{word.text} ")
-      @keep(List.filled(3, copy word.text))
-    }
-    :place(phrases, ends_with_comma) => {
-      readings = phrases.map(phrase => phrase.map(word => word.text).join(" "))
-      @type_place(readings, if ends_with_comma { "," } else { "" })
-    }
-    :omission(word, omitter) => {
-      @type_place(
-        List.filled_by(3, index => if index == omitter { Text() } else { copy word.text }),
-        "",
-      )
+    :common(word) => @type_parts([:plain(word)])
+    :place(place) => @type_parts([:place(place)])
+    :touched_place(before, place, after) => {
+      var parts: List<Part> = [:place(place)]
+      if before is some(word) { parts.insert(0, :plain(word)) }
+      if after is some(word) { parts.push(:plain(word)) }
+      @type_parts(parts)
     }
     :lose_or_resume(index) => @lose_or_resume(index)
     :new_line => @end_line()
@@ -98,20 +102,47 @@ fn Draft.lose_or_resume(edit self, index: Manuscript) {
   @owes_gap[index] = not resumes
 }
 
-fn Draft.type_place(edit self, readings: [Text], ending: Str) {
-  var typed = List<Text>(), has_word = false
-  for index, reading in readings {
-    if @is_lost[index] { continue }
-    typed.push("{if typed.is_empty() { "*" } else { letters[index] }}: {reading}")
-    if reading.bytes.any(c => c.is_letter()) { has_word = true }
+fn Part.text(self, index: Size) -> Text {
+  match self {
+    :plain(word) => word.text
+    :place(:readings(phrases)) => phrases[index].map(word => word.text).join(" ")
+    :place(:omission(word, omitter)) => if index == omitter { "" } else { word.text }
   }
+}
 
-  if typed.is_empty() { return }
-  @text.add("\{{typed.join(" | ")}}{ending} ")
-  @keep(readings.map(reading => {
-    closes_up = has_word and reading.is_empty() and not ending.is_empty()
-    if closes_up { tie + ending } else { reading + ending }
-  }))
+fn Part.markup(self, survivors: [Size]) -> Text {
+  if self is :plain(word) { return word.text }
+  readings = survivors.map(
+    index => "{if index == survivors[0] { "*" } else { letters[index] }}: {@text(index)}"
+  )
+  "\{{readings.join(" | ")}}"
+}
+
+fn has_word(text: Str) -> Bool { text.bytes.any(c => c.is_letter()) }
+
+fn Part.omits_word(self, index: Size, survivors: [Size]) -> Bool {
+  @text(index).is_empty() and survivors.any(other => has_word(@text(other)))
+}
+
+// Whether the text would run on from a word before it, if there were no space between them.
+fn continues_word(text: Str) -> Bool {
+  rest = text.strip_prefix("-") else text.strip_prefix("'") else text
+  has_word(rest.first_bytes(1))
+}
+
+fn wording_of(parts: [Part], index: Size, survivors: [Size]) -> Text {
+  text = parts.map(part => part.text(index)).join("")
+  if text.is_empty() or continues_word(text) { return text }
+  if parts[0].omits_word(index, survivors) { return tie + text }
+  if parts[parts.size - 1].omits_word(index, survivors) and not has_word(text) { return text + tie }
+  text
+}
+
+fn Draft.type_parts(edit self, parts: [Part]) {
+  survivors = [Size(0), 1, 2].filter(index => not @is_lost[index])
+  if survivors.is_empty() { return }
+  @text.add("{parts.map(part => part.markup(survivors)).join("")} ")
+  @keep(List.filled_by(3, index => wording_of(parts, index, survivors)))
 }
 
 // Records what the survivors have next.

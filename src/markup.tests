@@ -29,6 +29,12 @@ test "punctuation closes up over an omitted word" {
   expect recovered(`he said {*: “ | B:}'tis good`)[1] == "he said 'tis good"
 }
 
+test "closing up never makes one word of two" {
+  expect recovered(`the {*: sea | B:}-road`)[1] == "the -road"
+  expect recovered(`the {*: king | B:}'s men`)[1] == "the 's men"
+  expect recovered(`day 5 {*: 1 | B:},000 men`)[1] == "day 5 ,000 men"
+}
+
 test "lines and paragraphs are kept, but not comments or lines that a copy omits" {
   body = "one\r\n# a comment\n  two\t too \n\n\n\{*: three | B:}\nfour"
   expect recovered(body)[0] == "one\ntwo too\n\nthree\nfour"

@@ -25,6 +25,11 @@ pub type Page {
 
 fn is_letter(c: Char) -> Bool { c is 'a'..='z' | 'A'..='Z' }
 
+fn is_in_word(chars: [Char], at: Size) -> Bool {
+  if chars[at] is not '-' | '\'' { return is_letter(chars[at]) }
+  0 < at < chars.size - 1 and is_letter(chars[at - 1]) and is_letter(chars[at + 1])
+}
+
 pub fn pieces(text: Str, line: Int = 0) -> List<Piece> {
   chars = text.replace(gap, "□").char_list()
   var found = List<Piece>(), follows_space = true, is_bracketed = false
@@ -36,7 +41,7 @@ pub fn pieces(text: Str, line: Int = 0) -> List<Piece> {
       is_bracketed = c == '⟨'
     } else if superscripts.has(c) {
       found[found.size - 1].number.push_char(c)
-    } else if at > 0 and is_letter(chars[at - 1]) and is_letter(c) {
+    } else if at > 0 and is_in_word(chars, at - 1) and is_in_word(chars, at) {
       found[found.size - 1].text.push_char(c)
     } else {
       found.push(Piece { text: "{c}".replace("□", gap), line, follows_space, is_bracketed })

@@ -30,6 +30,13 @@ test "an occurrence is counted in the line that's printed" {
   expect notes_on(body, base: 1) == ["1 a] the A", "1 the] his C"]
 }
 
+test "an omission doesn't hide an occurrence inside another word" {
+  expect notes_on(`the {*: sea | A:}-road and {*: the | B: a} sky`).last() == "1 the²] a B"
+  expect Edition(markup.parse("@copy A\n@copy B\nthe \{*: sea | A:}-road and the sky"), 0)
+      .line_text(0)
+    == "the -road and the sky"
+}
+
 test "words may be added at the start of a line, or be the whole of it" {
   expect notes_on("\{*: | B: So} we left\n\{*: | B: Amen.}")
     == ["1 ^ we] add. So B", "2 ^] add. Amen. B"]

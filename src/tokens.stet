@@ -32,6 +32,12 @@ fn is_in_word(chars: [Char], at: Size) -> Bool {
   }
 }
 
+// Whether the wording could run on from a word or a number that it touched, as "-road" and ",000"
+// would.
+pub fn could_continue_word(wording: Str) -> Bool {
+  not wording.is_empty() and is_in_word("0{wording}".char_list(), 1)
+}
+
 // The only separator in `wording` is the plain space.
 pub fn split(wording: Str) -> List<Token> {
   chars = wording.char_list()
