@@ -30,7 +30,8 @@
   a gap with no text in it falls there. A line that the base omits keeps its number, and is empty.
 - A recovered copy has no line numbers, and leaves out the lines of which it has nothing.
 - Punctuation that touched a word which a copy omits closes up to the word beyond it, unless that
-  could make one word of two: `the {*: sea | B:}-road` gives B "the -road".
+  could make one word of two: `the {*: sea | B:}-road` gives B "the -road". Copies that have the
+  same wording from places that touch close up only if all of them omit the word.
 - Occurrences are of whole words. An apostrophe or a hyphen inside a word is part of it, so "sea's"
   and "sea-road" aren't occurrences of "sea".
 - A note leaves out the words with which all of a place's readings begin or end, except one beside

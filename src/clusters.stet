@@ -1,38 +1,57 @@
 // A cluster is a place together with whatever touches its braces, as in `“Cambalu{A: c | B: k},`.
 // Reading it as a whole gives each copy whole words.
+import ./collation { Reading }
 import ./tokens { Token }
 
 // A place has each manuscript's wording, or none for one that's lost.
 pub type Piece = plain(Text) | place(List<Text?>)
 
-// Whether this is a place where the manuscript has nothing, and another has a word.
-fn Piece.omits_word(self, manuscript: Size) -> Bool {
-  :place(wordings) = self else return false
-  wordings[manuscript] == ""
-    and wordings.any(other => other is some(text) and tokens.has_word(tokens.split(text)))
+// Returns each manuscript's reading.
+pub fn read(pieces: [Piece], manuscript_count: Size) -> List<Reading> {
+  texts = List.filled_by(manuscript_count, manuscript => text_of(pieces, manuscript))
+  texts.map(own => {
+    text = own else return Reading.lost
+    Reading.reads(Frozen.of(close_up(text, pieces, texts)))
+  })
 }
 
-// Returns one manuscript's tokens, or none if it's lost.
-pub fn read(pieces: [Piece], manuscript: Size) -> List<Token>? {
-  var parts = List<Text>()
+// Returns none if the manuscript is lost.
+fn text_of(pieces: [Piece], manuscript: Size) -> Text? {
+  var whole = ""
   for piece in pieces {
-    parts.push(match piece {
-      :plain(text) => text
-      :place(wordings) => try wordings[manuscript]
-    })
+    match piece {
+      :plain(text) => whole.add(text)
+      :place(wordings) => whole.add(try wordings[manuscript])
+    }
   }
 
-  text = parts.join("")
-  var wording = tokens.split(text)
-  if wording.is_empty() or tokens.could_continue_word(text) { return wording }
+  whole
+}
 
-  // Punctuation that touched an omitted word closes up to the word beyond it.
+// Splits one of the cluster's texts. Punctuation that touched an omitted word closes up to the word
+// beyond it.
+fn close_up(text: Str, pieces: [Piece], texts: [Text?]) -> List<Token> {
+  var wording = tokens.split(text)
+  if wording.is_empty() { return wording }
+  :punctuation(_, touches_right) = wording[0].kind else return wording
   last = wording.size - 1
-  if pieces[0].omits_word(manuscript) and wording[0].kind is :punctuation(_, touches_right) {
+  if pieces[0].is_omitted_from(text, texts) and not tokens.could_continue_word(text) {
     wording[0].kind = :punctuation(true, touches_right)
-  } else if pieces[pieces.size - 1].omits_word(manuscript) and not tokens.has_word(wording) {
+  } else if pieces[pieces.size - 1].is_omitted_from(text, texts) and not tokens.has_word(wording) {
     wording[last].kind = :punctuation(wording[last].kind is :punctuation(true, _), true)
   }
 
   wording
+}
+
+// Whether this is a place where some copy has a word, but all whose cluster reads `text` have
+// nothing. Copies that read the same have to be spaced the same, or they'd get a note that shows no
+// difference.
+fn Piece.is_omitted_from(self, text: Str, texts: [Text?]) -> Bool {
+  :place(wordings) = self else return false
+  for manuscript, wording in wordings {
+    if texts[manuscript] == text and wording != "" { return false }
+  }
+
+  wordings.any(wording => wording is some(words) and tokens.has_word(tokens.split(words)))
 }

@@ -34,11 +34,13 @@ pub type Place = readings([Phrase; 3]) | omission(Word, Manuscript)
 
 // Parts are typed with no space between them.
 pub type Part = plain(Word) | place(Place)
+pub type Parts = List<Part> where 2 <= it.size <= 4
 
 pub type Step =
   | common(Word)
   | place(Place)
   | touched_place(before: Word?, Place, after: Word?)
+  | touching(Parts)
   | lose_or_resume(Manuscript)
   | new_line
   | new_paragraph
@@ -78,6 +80,7 @@ fn Draft.apply(edit self, step: Step) {
       if after is some(word) { parts.push(:plain(word)) }
       @type_parts(parts)
     }
+    :touching(parts) => @type_parts(parts)
     :lose_or_resume(index) => @lose_or_resume(index)
     :new_line => @end_line()
     :new_paragraph => for _ in 0..2 { @end_line() }
@@ -120,8 +123,8 @@ fn Part.markup(self, survivors: [Size]) -> Text {
 
 fn has_word(text: Str) -> Bool { text.bytes.any(c => c.is_letter()) }
 
-fn Part.omits_word(self, index: Size, survivors: [Size]) -> Bool {
-  @text(index).is_empty() and survivors.any(other => has_word(@text(other)))
+fn Part.omits_word(self, copies: [Size], survivors: [Size]) -> Bool {
+  copies.all(index => @text(index).is_empty()) and survivors.any(index => has_word(@text(index)))
 }
 
 // Whether the text would run on from a word before it, if there were no space between them.
@@ -131,10 +134,15 @@ fn continues_word(text: Str) -> Bool {
 }
 
 fn wording_of(parts: [Part], index: Size, survivors: [Size]) -> Text {
-  text = parts.map(part => part.text(index)).join("")
+  texts = List.filled_by(3, other => parts.map(part => part.text(other)).join(""))
+  text = texts[index]
   if text.is_empty() or continues_word(text) { return text }
-  if parts[0].omits_word(index, survivors) { return tie + text }
-  if parts[parts.size - 1].omits_word(index, survivors) and not has_word(text) { return text + tie }
+  agreeing = survivors.filter(other => texts[other] == text)
+  if parts[0].omits_word(agreeing, survivors) { return tie + text }
+  if parts[parts.size - 1].omits_word(agreeing, survivors) and not has_word(text) {
+    return text + tie
+  }
+
   text
 }
 

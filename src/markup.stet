@@ -134,12 +134,7 @@ fn Parser.add_cluster(edit self, pieces: [Piece]) {
   }
 
   @end_common_passage()
-  readings = List.filled_by(@collation.manuscripts.size, manuscript => {
-    wording = clusters.read(pieces, manuscript) else return Reading.lost
-    Reading.reads(Frozen.of(wording))
-  })
-
-  @passages.push(Passage { readings })
+  @passages.push(Passage { readings: clusters.read(pieces, @collation.manuscripts.size) })
 }
 
 fn Parser.end_common_passage(edit self) {

@@ -10,6 +10,11 @@ test "there are no notes where the copies agree" {
   expect notes_on(each("", "the sea", `the {AB: sea | CD: sea}`)) == []
 }
 
+test "copies that have the same wording from different places agree" {
+  expect notes_on(`said {A: “sea | *:}{A: | *: “sea}`) == []
+  expect notes_on(`said {A: | *: ,}{A: , | D: so | *:} on`) == ["1 ,] ,so D"]
+}
+
 test "a note is worded from the base's side" {
   body = `the {A: red | B D: old | C:} city`
   expect notes_on(body, base: 0) == ["1 red] old BD; om. C"]

@@ -1,5 +1,5 @@
 // Checks both commands against made-up texts, in which each copy's wording is known.
-import ./draft { Draft, Manuscript, Step, letters }
+import ./draft { Draft, Manuscript, Part, Phrase, Step, Word, letters }
 import ./markup
 import ./reader { Page, outline }
 import ./report
@@ -10,18 +10,49 @@ fn edition_of(drafted: Draft, base: Size) -> Page {
   Page(report.render(markup.parse(drafted.text), base))
 }
 
-test "a recovered copy has its own words, gaps, spacing, lines and paragraphs" (steps: List<Step>) {
-  drafted = Draft(steps)
+fn check_recovery(drafted: Draft) {
   collated = markup.parse(drafted.text)
   for index in 0..letters.size { expect collated.recover(index) == drafted.wording(index) }
 }
 
-test "a reader can rebuild every copy from any edition" (steps: List<Step>, base: Manuscript) {
-  drafted = Draft(steps)
+fn check_rebuilding(drafted: Draft, base: Size) {
   page = edition_of(drafted, base)
   for index, letter in letters {
     expect outline(page.rebuild(letter)) == outline(drafted.pieces(index))
   }
+}
+
+test "a recovered copy has its own words, gaps, spacing, lines and paragraphs" (steps: List<Step>) {
+  check_recovery(Draft(steps))
+}
+
+test "a reader can rebuild every copy from any edition" (steps: List<Step>, base: Manuscript) {
+  check_rebuilding(Draft(steps), base)
+}
+
+fn place_with(word: Word, has_it: [Bool; 3]) -> Part {
+  var phrases: [Phrase; 3] = [[], [], []]
+  for index in 0..3 {
+    if has_it[index] { phrases[index] = [word] }
+  }
+
+  :place(:readings(phrases))
+}
+
+// Whole texts are too varied to give two copies the same wording from different places.
+test "places that touch may share a word out in any way" (
+  word: Word,
+  first: [Bool; 3],
+  second: [Bool; 3],
+  base: Manuscript,
+) {
+  drafted = Draft([
+    :common(:the),
+    :touching([place_with(word, first), place_with(word, second)]),
+    :common(:sea),
+  ])
+  check_recovery(drafted)
+  check_rebuilding(drafted, base)
 }
 
 test "an edition brackets just the borrowed words, and says whose they are" (
