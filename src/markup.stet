@@ -181,8 +181,20 @@ fn Parser.read_place(edit self) -> List<Text?> {
   positions.map(position => position.map(at => wordings[at]))
 }
 
+// Skips the spaces, line breaks and comments inside a place. Returns whether it passed a blank
+// line.
+fn Parser.skip_space(edit self) -> Bool {
+  var passed_blank_line = false
+  loop {
+    line_breaks = @scanner.eat_while(whitespace).count("\n")
+    if line_breaks > 1 { passed_blank_line = true }
+    if line_breaks == 0 or @scanner.peek() != '#' { return passed_blank_line }
+    _ = @scanner.eat_until('\n')
+  }
+}
+
 fn Parser.read_label(edit self) -> Label {
-  @scanner.skip_while(whitespace)
+  _ = @skip_space()
   var ahead = copy @scanner
   if ahead.eat_token("*") and ahead.eat_token(":") {
     @scanner = ahead
@@ -222,7 +234,7 @@ fn Parser.read_letters(edit self) -> List<Char> {
 fn Parser.read_wording(edit self, place_start: Size) -> Text {
   var words = List<Text>()
   loop {
-    ends_paragraph = @scanner.eat_while(whitespace).count("\n") > 1
+    ends_paragraph = @skip_space()
     next = @scanner.peek()
     if ends_paragraph or next is none {
       fail @scanner.error_at(place_start, "this place has no closing }")

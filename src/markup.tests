@@ -51,6 +51,14 @@ test "a place may be typed over several lines" {
     == ["to the sea at last", "to land at last", "to land at last"]
 }
 
+test "a comment inside a place isn't part of a reading" {
+  expect recovered("to \{A: the\n  # check | this}\n sea |\n# faint\n BC: no #2}")
+    == ["to the sea", "to no #2", "to no #2"]
+  expect recovered("\{*: no\n\\#2}")[0] == "no #2"
+  expect mistake_in(header + "\{*: x\n# y" + each("}", "\n\nz}"))
+    == "4:1: this place has no closing }"
+}
+
 test "a backslash escapes the markup's characters, and is otherwise text" {
   expect recovered(`\#1 \{a\} | \above/ {*: b\|c: d\\ | B:}`)[0] == `#1 {a} | \above/ b|c: d\`
 }
