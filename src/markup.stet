@@ -53,10 +53,16 @@ pub fn parse(text: Str) -> Collation {
   take parser.collation
 }
 
+fn is_control(c: Char) -> Bool {
+  (c < ' ' and c is not '\t' | '\n') or c is '\u{7f}'..='\u{9f}'
+}
+
 fn Parser.refuse_control_characters(self) {
-  at = @scanner.text.bytes.find_where(b => (b < ' ' or b == 0x7f) and not whitespace.has(b))
-    else return
-  fail @scanner.error_at(at, "this is a control character, and not text")
+  var ahead = copy @scanner
+  _ = ahead.eat_chars_while(c => not is_control(c))
+  if not ahead.is_at_end() {
+    fail ahead.error("this is a control character, and not text")
+  }
 }
 
 fn Parser.expect_copies(self) {

@@ -103,7 +103,8 @@ test "mistakes in braces and characters" {
     == `4:1: this place has to be closed before the next {`
   expect mistake_in(header + "A: x | B: y}")
     == `4:12: this } closes nothing; for a brace in the text, write \}`
-  expect mistake_in(header + "a\u{1b}[2J") == "4:2: this is a control character, and not text"
+  expect mistake_in(header + each("a\u{1b}[2J", "a\u{7f}", "é\u{9b}2J"))
+    == "4:2: this is a control character, and not text"
 }
 
 test "a lost copy has one gap, and neither the common text nor the * reading" {
