@@ -6,12 +6,40 @@ pub data Manuscript { letter: Char, description: Text }
 // A copy that omits a passage reads no tokens there, which isn't the same as being lost.
 pub type Reading = lost | reads(Frozen<List<Token>>)
 
-// Has one reading for each manuscript, in the order of their declarations.
+// The readings are in the order of the manuscripts' declarations.
 pub data Passage { readings: List<Reading> }
 
 pub data Line { starts_paragraph: Bool, passages: List<Passage> }
 
-pub data Collation { manuscripts: List<Manuscript> = [], lines: List<Line> = [] }
+pub type Collation { pub readonly manuscripts: List<Manuscript>, pub readonly lines: List<Line> }
+  // Every passage has exactly one reading for each copy.
+  claim every line in @lines { has_readings_for(line.passages, @manuscripts.size) }
+
+pub spec fn has_readings_for(passages: [Passage], manuscript_count: Int) -> Bool {
+  every passage in passages { passage.readings.size == manuscript_count }
+}
+
+pub fn Collation.new() -> Collation { Collation { manuscripts: [], lines: [] } }
+
+pub fn Collation.add_manuscript(edit self, take manuscript: Manuscript) {
+  proved require @lines.is_empty()
+
+  @manuscripts.push(manuscript)
+}
+
+pub fn Collation.add_line(edit self, take line: Line) {
+  proved require has_readings_for(line.passages, @manuscripts.size)
+
+  @lines.push(line)
+}
+
+// Adds passages to the last line, or starts one if there's none.
+pub fn Collation.extend_last_line(edit self, passages: [Passage]) {
+  proved require has_readings_for(passages, @manuscripts.size)
+
+  if @lines.is_empty() { @lines.push(Line { starts_paragraph: false, passages: [] }) }
+  @lines[@lines.size - 1].passages.extend(passages)
+}
 
 pub fn Collation.letters(self) -> List<Char> { @manuscripts.map(manuscript => manuscript.letter) }
 

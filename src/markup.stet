@@ -2,7 +2,7 @@
 import scan
 import unicode
 import ./clusters { Piece }
-import ./collation { Collation, Line, Manuscript, Passage, Reading }
+import ./collation { Collation, Line, Manuscript, Passage, Reading, has_readings_for }
 import ./labels { Label }
 import ./tokens { Token }
 
@@ -17,12 +17,13 @@ type LossMark = lost | resumes
 
 type Parser {
   scanner: scan.Scanner,
-  collation: Collation = Collation {},
+  collation: Collation = Collation(),
   lost: List<Char> = [],
   newly_lost: List<Char> = [],   // those whose loss no passage shows yet
   passages: List<Passage> = [],  // those of the current line
   common: List<Token> = [],      // what all the survivors read since the last passage
 }
+  claim has_readings_for(@passages, @collation.manuscripts.size)
 
 // Fails with a scan.ParseError at the first mistake.
 pub fn parse(text: Str) -> Collation {
@@ -39,7 +40,7 @@ pub fn parse(text: Str) -> Collation {
       else => {
         passages = parser.read_line()
         if not passages.is_empty() {
-          parser.collation.lines.push(Line { starts_paragraph, passages })
+          parser.collation.add_line(Line { starts_paragraph, passages })
           starts_paragraph = false
         }
       }
@@ -72,6 +73,8 @@ fn Parser.expect_copies(self) {
 }
 
 fn Parser.read_declaration(edit self) {
+  proved require @passages.is_empty()
+
   start = @scanner.offset()
   if @scanner.eat_until_one_of(whitespace) != "@copy" {
     fail @scanner.error_at(start, `expected @copy; to begin a line of text with @, write \@`)
@@ -92,7 +95,7 @@ fn Parser.read_declaration(edit self) {
     fail @scanner.error_at(start, "there's already a copy {letter}")
   }
 
-  @collation.manuscripts.push(Manuscript { letter, description: @scanner.eat_until('\n').trim() })
+  @collation.add_manuscript(Manuscript { letter, description: @scanner.eat_until('\n').trim() })
 }
 
 fn Parser.read_line(edit self) -> List<Passage> {
@@ -140,7 +143,7 @@ fn Parser.add_cluster(edit self, pieces: [Piece]) {
   }
 
   @end_common_passage()
-  @passages.push(Passage { readings: clusters.read(pieces, @collation.manuscripts.size) })
+  @add_passage(clusters.read(pieces, @collation.manuscripts.size))
 }
 
 fn Parser.end_common_passage(edit self) {
@@ -151,6 +154,12 @@ fn Parser.add_common_passage(edit self) {
   wording = Frozen.of(replace(edit @common, []))
   readings = @collation.letters()
     .map(letter => if @lost.has(letter) { Reading.lost } else { Reading.reads(wording) })
+  @add_passage(readings)
+}
+
+fn Parser.add_passage(edit self, take readings: List<Reading>) {
+  proved require readings.size == @collation.manuscripts.size
+
   @passages.push(Passage { readings })
 }
 
@@ -308,7 +317,5 @@ fn Parser.read_loss_mark(edit self, mark: LossMark) {
 fn Parser.record_final_loss(edit self) {
   if @newly_lost.is_empty() { return }
   @add_common_passage()
-  edit lines = @collation.lines
-  if lines.is_empty() { lines.push(Line { starts_paragraph: false, passages: [] }) }
-  lines[lines.size - 1].passages.extend(@passages)
+  @collation.extend_last_line(@passages)
 }
