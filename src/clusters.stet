@@ -6,8 +6,22 @@ import ./tokens { Token }
 // A place has each manuscript's wording, or none for one that's lost.
 pub type Piece = plain(Text) | place(List<Text?>)
 
+// Returns the cluster's text if it has no place, and so is the same for every survivor.
+pub fn plain_text(pieces: [Piece]) -> Text? {
+  var whole = ""
+  for piece in pieces {
+    :plain(text) = piece else return none
+    whole.add(text)
+  }
+
+  whole
+}
+
 // Returns each manuscript's reading.
 pub fn read(pieces: [Piece], manuscript_count: Size) -> List<Reading> {
+  claim result.size == manuscript_count
+  claim every manuscript, reading in result { (reading is :lost) == is_lost(pieces, manuscript) }
+
   texts = List.filled_by(manuscript_count, manuscript => text_of(pieces, manuscript))
   texts.map(own => {
     text = own else return Reading.lost
@@ -15,8 +29,15 @@ pub fn read(pieces: [Piece], manuscript_count: Size) -> List<Reading> {
   })
 }
 
-// Returns none if the manuscript is lost.
+spec fn is_lost(pieces: [Piece], manuscript: Int) -> Bool {
+  any piece in pieces {
+    piece is :place(wordings) and 0 <= manuscript < wordings.size and wordings[manuscript] is none
+  }
+}
+
 fn text_of(pieces: [Piece], manuscript: Size) -> Text? {
+  claim (result is none) == is_lost(pieces, manuscript)
+
   var whole = ""
   for piece in pieces {
     match piece {

@@ -122,7 +122,19 @@ fn Parser.read_line(edit self) -> List<Passage> {
   replace(edit @passages, [])
 }
 
+// Whether a piece has a wording for each survivor, and none for a copy that's lost.
+spec fn fits(piece: Piece, manuscripts: [Manuscript], lost: [Char]) -> Bool {
+  :place(wordings) = piece else return true
+  wordings.size == manuscripts.size and every at, manuscript in manuscripts {
+    (wordings[at] is none) == lost.has(manuscript.letter)
+  }
+}
+
 fn Parser.read_cluster(edit self) -> List<Piece> {
+  claim if succeeds {
+    every piece in result { fits(piece, @collation.manuscripts, @lost) }
+  }
+
   var pieces = List<Piece>()
   while @scanner.peek_byte() is some(next) and not whitespace.has(next) {
     match next {
@@ -137,7 +149,9 @@ fn Parser.read_cluster(edit self) -> List<Piece> {
 }
 
 fn Parser.add_cluster(edit self, pieces: [Piece]) {
-  if pieces is [:plain(text)] {
+  proved require every piece in pieces { fits(piece, @collation.manuscripts, @lost) }
+
+  if clusters.plain_text(pieces) is some(text) {
     @common.append(tokens.split(text))
     return
   }
@@ -159,6 +173,11 @@ fn Parser.add_common_passage(edit self) {
 
 fn Parser.add_passage(edit self, take readings: List<Reading>) {
   proved require readings.size == @collation.manuscripts.size
+
+  // A passage shows a copy as lost just where the editor has marked it so.
+  proved require every at, manuscript in @collation.manuscripts {
+    (readings[at] is :lost) == @lost.has(manuscript.letter)
+  }
 
   @passages.push(Passage { readings })
 }
