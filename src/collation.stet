@@ -1,5 +1,7 @@
 // What every copy says, passage by passage.
-import ./tokens { Token }
+part recovery
+
+import ./tokens { Token, ink, ink_of }
 
 pub data Manuscript { letter: Char, description: Text }
 
@@ -43,27 +45,4 @@ pub fn Collation.extend_last_line(edit self, passages: [Passage]) {
 
 pub fn Collation.letters(self) -> List<Char> { @manuscripts.map(manuscript => manuscript.letter) }
 
-// Returns one manuscript's wording, without the lines of which it has nothing.
-pub fn Collation.recover(self, manuscript: Size) -> Text {
-  var output = "", owes_blank_line = false, is_in_gap = false
-  for line in @lines {
-    var wording = List<Token>()
-    for passage in line.passages {
-      reading = passage.readings[manuscript]
-      match reading {
-        :reads(words) => wording.extend(words.value)
-        :lost => if not is_in_gap { wording.push(tokens.gap) }
-      }
-
-      is_in_gap = reading is :lost
-    }
-
-    if line.starts_paragraph and not output.is_empty() { owes_blank_line = true }
-    if wording.is_empty() { continue }
-    if owes_blank_line { output.push('\n') }
-    owes_blank_line = false
-    output.add("{tokens.join(wording)}\n")
-  }
-
-  output
-}
+pub spec fn passages_of(lines: [Line]) -> [Passage] { lines.flat_map(line => line.passages) }

@@ -62,9 +62,29 @@ fn has_space_between(left: Token, right: Token) -> Bool {
   left.kind is not :punctuation(_, true) and right.kind is not :punctuation(true, _)
 }
 
+// The tokens' texts, with one space between each two unless one is a sign that touches the other.
+pub spec fn spaced(tokens: [Token]) -> [u8] {
+  last = tokens.last() else return []
+  before = tokens[..tokens.size - 1]
+  previous = before.last() else return last.text.bytes
+  touches = previous.kind is :punctuation(_, true) or last.kind is :punctuation(true, _)
+  spaced(before) + if touches { last.text.bytes } else { [' '] + last.text.bytes }
+}
+
+// What's left of a text without its spaces and line breaks.
+pub spec fn ink(text: [u8]) -> [u8] { text.filter(byte => byte != ' ' and byte != '\n') }
+
+pub spec fn ink_of(tokens: [Token]) -> [u8] { tokens.flat_map(token => ink(token.text.bytes)) }
+
 pub fn join(tokens: [Token]) -> Text {
+  claim result.bytes == spaced(tokens)
+  claim ink(result.bytes) == ink_of(tokens)
+
   var wording = ""
   for at, token in tokens {
+    invariant wording.bytes == spaced(tokens[..at])
+    invariant ink(wording.bytes) == ink_of(tokens[..at])
+
     if at > 0 and has_space_between(tokens[at - 1], token) { wording.push(' ') }
     wording.add(token.text)
   }
