@@ -5,7 +5,12 @@ import ./tokens { Token }
 const superscripts: List<Char> = "⁰¹²³⁴⁵⁶⁷⁸⁹".char_list()
 
 // `from` and `to` count the whole edition's tokens. If they're equal, it's a point between two.
-pub type Span { first_line: Size, last_line: Size, from: Size, to: Size }
+pub type Span {
+  pub readonly first_line: Size,
+  pub readonly last_line: Size,
+  pub readonly from: Size,
+  pub readonly to: Size,
+} where from <= to
 
 pub fn Span.is_point(self) -> Bool { @from == @to }
 
@@ -16,6 +21,43 @@ pub fn Span.through(self, later: Span) -> Span {
   if later.is_point() { return self }
   if @is_point() { return later }
   Span { ..self, last_line: later.last_line, to: later.to }
+}
+
+// Whether each span begins where the one before it ends.
+pub spec fn are_consecutive(spans: [Span]) -> Bool {
+  every at in 1..spans.size { spans[at - 1].to == spans[at].from }
+}
+
+// Whether `whole` is the parts and nothing more. Its lines are those of the first and last parts
+// that have tokens.
+pub spec fn is_made_of(whole: Span, parts: [Span]) -> Bool {
+  are_consecutive(parts)
+    and parts.first()?.from == whole.from
+    and parts.last()?.to == whole.to
+    and any part in parts {
+      part.from == whole.from
+        and part.first_line == whole.first_line
+        and (part.from == part.to) == (whole.from == whole.to)
+    }
+    and any part in parts {
+      part.to == whole.to
+        and part.last_line == whole.last_line
+        and (part.from == part.to) == (whole.from == whole.to)
+    }
+}
+
+pub fn join(parts: [Span]) -> Span {
+  proved require are_consecutive(parts)
+  claim is_made_of(result, parts)
+
+  var whole = parts[0]
+  for at in 1..parts.size {
+    invariant is_made_of(whole, parts[..at])
+
+    whole = whole.through(parts[at])
+  }
+
+  whole
 }
 
 pub type Locator {
