@@ -1,5 +1,5 @@
 // Decides which notes an edition has.
-part losses
+part disagreements, losses
 
 import ./collation { Collation, Reading }
 import ./differences { Entry }
@@ -51,30 +51,4 @@ fn list_sites(collated: Collation, made: Edition, located: Locator) -> List<Site
   }
 
   sites
-}
-
-fn disagreements(sites: [Site]) -> List<Note> {
-  var notes = List<Note>()
-  for index, site in sites {
-    dispute = site.dispute else continue
-    if index > 0 and continues_omission(sites[index - 1], dispute) {
-      edit note = notes[notes.size - 1]
-      note.run.to = index + 1
-      note.span = note.span.through(dispute.span)
-      continue
-    }
-
-    run = Run { from: index, to: index + 1 }
-    notes.push(Note { run, span: dispute.span, remark: :disagreement(dispute.entries) })
-  }
-
-  notes
-}
-
-// An omission that's marked in pieces, as one of several lines is, takes just one note.
-fn continues_omission(previous: Site, dispute: Dispute) -> Bool {
-  earlier = previous.dispute else return false
-  earlier.span.meets(dispute.span)
-    and earlier.entries == dispute.entries
-    and dispute.entries.all(entry => entry.variant is :omits | :lost)
 }
