@@ -1,9 +1,6 @@
 // The notes on where the copies disagree.
 part of notes
 
-// The tokens in dispute, or the whole passage if there's no dispute.
-spec fn Site.disputed(self) -> Span { @dispute?.span else @span }
-
 // Whether a note says just what was found in each of its passages, and spans just their disputed
 // tokens. Only omissions may share one, since a copy's words would be given once for several
 // places.

@@ -12,7 +12,14 @@ pub data Line { tokens: List<Token> = [], segments: List<Segment> = [] }
 pub data Edition { base: Size, lines: List<Line> }
 
 pub fn Edition.new(collated: Collation, base: Size) -> Edition {
+  claim result.base == base and result.is_of(collated)
+
   Edition { base, lines: collated.lines.map(line => lay_out(line.passages, base)) }
+}
+
+pub spec fn Edition.is_of(self, collated: Collation) -> Bool {
+  @lines.size == collated.lines.size
+    and every index, line in @lines { is_laid_out(line, collated.lines[index].passages, @base) }
 }
 
 spec fn is_faithful(line: Line, segment: Segment, readings: [Reading], base: Size) -> Bool {
@@ -21,23 +28,24 @@ spec fn is_faithful(line: Line, segment: Segment, readings: [Reading], base: Siz
   source = segment.source
     else return printed == [tokens.gap] and every reading in readings { reading is :lost }
 
-  (source == base or readings.get(base) is some(:lost))
+  is_first_survivor = every earlier in 0..source { readings.get(earlier) is some(:lost) }
+  (source == base or (readings.get(base) is some(:lost) and is_first_survivor))
     and readings.get(source) is some(:reads(wording))
     and wording.value == printed
 }
 
+// Whether the line has each passage's words, one after another, and nothing else.
+spec fn is_laid_out(line: Line, passages: [Passage], base: Size) -> Bool {
+  line.segments.size == passages.size
+    and every at, segment in line.segments {
+      is_faithful(line, segment, passages[at].readings, base)
+        and segment.from == if at == 0 { 0 } else { line.segments[at - 1].to }
+    }
+    and line.tokens.size == (line.segments.last()?.to else 0)
+}
+
 fn lay_out(passages: [Passage], base: Size) -> Line {
-  claim result.segments.size == passages.size
-  claim every at, passage in passages {
-    is_faithful(result, result.segments[at], passage.readings, base)
-  }
-
-  // The passages follow one another, and the line has nothing else.
-  claim every at, segment in result.segments {
-    segment.from == if at == 0 { 0 } else { result.segments[at - 1].to }
-  }
-
-  claim result.tokens.size == (result.segments.last()?.to else 0)
+  claim is_laid_out(result, passages, base)
 
   var line = Line {}
   for passage in passages {

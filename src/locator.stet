@@ -61,12 +61,37 @@ pub fn join(parts: [Span]) -> Span {
 }
 
 pub type Locator {
-  tokens: List<Token> = [],
+  pub readonly tokens: List<Token> = [],
   occurrences: List<Int?> = [],   // one for each token
   line_starts: List<Size> = [0],  // and then where the last line ends
 }
 
+// Whether this has the edition's tokens and no others, and knows where each line begins.
+pub spec fn Locator.is_of(self, made: Edition) -> Bool {
+  @line_starts.size == made.lines.size + 1
+    and @line_starts[0] == 0
+    and @line_starts[made.lines.size] == @tokens.size
+    and every index, line in made.lines {
+      @line_starts[index] <= @line_starts[index + 1] <= @tokens.size
+        and @tokens[@line_starts[index]..@line_starts[index + 1]] == line.tokens
+    }
+}
+
+pub spec fn Locator.line_start(self, line: Int) -> Int { @line_starts.get(line) else 0 }
+
+// Whether each end of a span is on the line that the span gives for it.
+pub spec fn Locator.has(self, span: Span) -> Bool {
+  span.first_line + 1 < @line_starts.size
+    and span.last_line + 1 < @line_starts.size
+    and @line_starts[span.first_line] <= span.from <= @line_starts[span.first_line + 1]
+    and @line_starts[span.last_line] <= span.to <= @line_starts[span.last_line + 1]
+    and (span.from == span.to
+      or (span.from < @line_starts[span.first_line + 1] and @line_starts[span.last_line] < span.to))
+}
+
 pub fn Locator.new(made: Edition) -> Locator {
+  claim result.is_of(made)
+
   var locator = Locator {}
   for line in made.lines {
     locator.tokens.extend(line.tokens)

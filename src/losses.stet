@@ -32,7 +32,7 @@ spec fn Note.says_lost(self, manuscript: Int) -> Bool {
 
 // Without these notes, a lost copy would seem to agree wherever the others all do.
 fn losses(sites: [Site], manuscript_count: Size, base: Size) -> List<Note> {
-  require every at in 1..sites.size { sites[at - 1].span.to == sites[at].span.from }
+  proved require are_consecutive(sites)
   claim every note in result { is_true_loss(note, sites, base) }
   claim every manuscript in 0..manuscript_count {
     every at, site in sites {
@@ -48,7 +48,7 @@ fn losses(sites: [Site], manuscript_count: Size, base: Size) -> List<Note> {
 }
 
 fn loss_note(sites: [Site], run: Run, manuscripts: [Size], base: Size) -> Note {
-  proved require every at in 1..sites.size { sites[at - 1].span.to == sites[at].span.from }
+  proved require are_consecutive(sites)
   proved require not manuscripts.is_empty()
   proved require every manuscript in manuscripts { is_lost_in(run, sites, manuscript, base) }
   claim is_true_loss(result, sites, base)

@@ -44,6 +44,8 @@ fn row(margin: Str, body: Str) -> Text {
 }
 
 fn list_of_notes(collated: Collation, made: Edition) -> Text {
+  proved require made.is_of(collated)
+
   located = Locator(made)
   letters = collated.letters()
   gathered = notes.gather(collated, made, located)
