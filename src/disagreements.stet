@@ -64,3 +64,17 @@ fn continues_omission(previous: Site, dispute: Dispute) -> Bool {
     and earlier.entries == dispute.entries
     and dispute.entries.all(entry => entry.variant is :omits | :lost)
 }
+
+proof fn disagreement_is_true(note: Note, sites: [Site], base: Size, located: Locator) {
+  require are_consecutive(sites) and every site in sites { site.is_true(base, located) }
+  require is_true_disagreement(note, sites)
+  claim note.is_true(sites, base, located)
+
+  parts = sites[note.run.from..note.run.to].map(site => site.disputed())
+  locator.holds_its_parts(note.span, parts, located)
+  prove every at in note.run.from..note.run.to { parts[at - note.run.from] == sites[at].disputed() }
+  prove every at in note.run.from..note.run.to {
+    max(note.span.from, sites[at].span.from) == sites[at].disputed().from
+      and min(note.span.to, sites[at].span.to) == sites[at].disputed().to
+  }
+}

@@ -46,6 +46,12 @@ pub spec fn is_made_of(whole: Span, parts: [Span]) -> Bool {
     }
 }
 
+pub proof fn holds_its_parts(whole: Span, parts: [Span], located: Locator) {
+  require is_made_of(whole, parts) and every part in parts { located.has(part) }
+  claim every part in parts { whole.from <= part.from and part.to <= whole.to }
+  claim located.has(whole)
+}
+
 pub fn join(parts: [Span]) -> Span {
   proved require are_consecutive(parts)
   claim is_made_of(result, parts)

@@ -127,3 +127,15 @@ fn lost_runs(sites: [Site], manuscript: Size, base: Size) -> List<Run> {
 
   runs
 }
+
+proof fn loss_is_true(note: Note, sites: [Site], base: Size, located: Locator) {
+  require every site in sites { site.is_true(base, located) }
+  require is_true_loss(note, sites, base)
+  claim note.is_true(sites, base, located)
+
+  locator.holds_its_parts(
+    note.span,
+    sites[note.run.from..note.run.to].map(site => site.span),
+    located,
+  )
+}

@@ -17,11 +17,71 @@ pub data Note { run: Run, span: Span, remark: Remark }
 
 spec fn Run.has(self, at: Int) -> Bool { @from <= at < @to }
 
+spec fn Note.names(self, manuscript: Int) -> Bool {
+  @says_lost(manuscript) or (@remark is :disagreement(entries) and names(entries, manuscript))
+}
+
+// Whether a note's span is on the lines that it gives, and has no token of a passage outside its
+// run.
+spec fn Note.is_in_place(self, sites: [Site], located: Locator) -> Bool {
+  @run.from < @run.to <= sites.size
+    and located.has(@span)
+    and sites[@run.from].span.from <= @span.from
+    and @span.to <= sites[@run.to - 1].span.to
+}
+
+// Whether all that a note says is true of one of its passages.
+spec fn Note.is_true_of(self, site: Site, base: Size, text: [Token]) -> Bool {
+  match @remark {
+    :disagreement(entries) => every entry in entries {
+      every manuscript in entry.manuscripts {
+        not site.agrees(manuscript, text)
+          and site.is_restored_by(manuscript, entry.variant, @span, text)
+      }
+    }
+    :loss(manuscripts, lender) => {
+      is_borrowed = manuscripts.has(base) and @span.from < @span.to
+      @span.from <= site.span.from
+        and site.span.to <= @span.to
+        and every manuscript in manuscripts { site.is_lost(manuscript) }
+        and lender == if is_borrowed { site.lender } else { none }
+    }
+  }
+}
+
+spec fn Note.is_true(self, sites: [Site], base: Size, located: Locator) -> Bool {
+  @is_in_place(sites, located)
+    and every at in @run.from..@run.to { @is_true_of(sites[at], base, located.tokens) }
+}
+
 // Returns the notes in the order of the text, with a loss before the disagreements inside it.
 pub fn gather(collated: Collation, made: Edition, located: Locator) -> List<Note> {
   proved require made.is_of(collated) and located.is_of(made)
+  spec passages = list_sites(collated, made, located)
+
+  // No note says anything false. In particular, a lost copy is never said to omit.
+  claim every note in result { note.is_true(passages, made.base, located) }
+
+  // Silence means agreement, so a copy that differs or is lost is always named.
+  claim every at, passage in passages {
+    every manuscript in 0..collated.manuscripts.size {
+      passage.agrees(manuscript, located.tokens)
+        or any note in result { note.run.has(at) and note.names(manuscript) }
+    }
+  }
+
+  claim every at in 1..result.size { result[at - 1].run.from <= result[at].run.from }
 
   sites = list_sites(collated, made, located)
-  notes = losses(sites, collated.manuscripts.size, made.base) + disagreements(sites)
-  notes.sorted_by(note => note.run.from)
+  on_losses = losses(sites, collated.manuscripts.size, made.base)
+  on_disagreements = disagreements(sites)
+  prove every note in on_losses { note.is_true(sites, made.base, located) } by {
+    loss_is_true(note, sites, made.base, located)
+  }
+
+  prove every note in on_disagreements { note.is_true(sites, made.base, located) } by {
+    disagreement_is_true(note, sites, made.base, located)
+  }
+
+  (on_losses + on_disagreements).sorted_by(note => note.run.from)
 }
