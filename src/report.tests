@@ -95,3 +95,21 @@ test "notes stay apart unless they're one omission by the same copies" {
   expect notes_on(`{*: one | B:} {lost B}{resumes B} {*: two | B:}`)
     == ["1 one] om. B", "1 one ^] lac. B", "1 two] om. B"]
 }
+
+test "a loss comes before a disagreement that begins with it" {
+  expect notes_on(`{lost B} {*: red | C:}`) == ["1 red] lac. B", "1 red] om. C; lac. B"]
+}
+
+test "only the base's loss is split where the lender changes" {
+  expect notes_on(`{lost D} one {lost A} two {lost B} three`)
+    == ["1 one … three] lac. D", "1 two] lac. A (text from B)", "1 three] lac. AB (text from C)"]
+}
+
+test "line numbers and notes are in columns, with one blank line between sections" {
+  body = "\n" + "on\n".repeat(8) + "\{lost B} to\n\{A: Acre | C: Tyre}"
+  page = render(markup.parse("@copy A\n@copy B\n@copy C\n" + body), 0)
+  expect page.starts_with("A  (base)\nB\nC\n\n 1  on\n")
+  expect page.ends_with(
+    "\n 9  to\n10  Acre\n\nNotes\n9–10  to Acre] lac. B\n10    Acre] Tyre C; lac. B\n"
+  )
+}

@@ -11,6 +11,11 @@ test "punctuation and accents inside a word are part of it" {
   expect pieces(word) == word
 }
 
+test "so are a curly apostrophe, a raised dot, square brackets and a decimal point" {
+  word = each("king’s", "col·legi", "d[omi]ni", "2.5")
+  expect pieces(word) == word
+}
+
 test "case, and how an accent was typed, don't make a different word" {
   expect Token { text: "Cite\u{301}" }.key() == Token { text: "cité" }.key()
   expect Token { text: "cite" }.key() != Token { text: "cité" }.key()

@@ -30,5 +30,10 @@ expect_text err 'incomplete:3:9: B has no reading here; if it omits these words,
 expect_exit 2 "$PROGRAM" recover A missing
 expect_text err 'no such file or folder'
 
+if [ -w /dev/full ]; then
+  expect_exit 3 sh -c '"$PROGRAM" recover B in > /dev/full'
+  expect_text err 'the output is incomplete'
+fi
+
 expect_exit 0 "$PROGRAM" --help
 expect_text out usage
