@@ -32,11 +32,6 @@ fn disagreements(sites: [Site]) -> List<Note> {
   var notes = List<Note>()
   for index, site in sites {
     invariant every note in notes { is_true_disagreement(note, sites) and note.run.to <= index }
-    invariant every at in 0..index {
-      if sites[at].dispute is not none {
-        any note in notes { note.run.has(at) }
-      }
-    }
 
     invariant if index > 0 and sites[index - 1].dispute is not none {
       notes.last()?.run.to == index

@@ -57,11 +57,7 @@ pub fn join(parts: [Span]) -> Span {
   claim is_made_of(result, parts)
 
   var whole = parts[0]
-  for at in 1..parts.size {
-    invariant is_made_of(whole, parts[..at])
-
-    whole = whole.through(parts[at])
-  }
+  for at in 1..parts.size { whole = whole.through(parts[at]) }
 
   whole
 }

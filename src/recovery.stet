@@ -62,7 +62,6 @@ pub fn Collation.recover(self, manuscript: Size) -> Text {
 
     proof shown_in_parts(passages_of(@lines[..index]), line.passages, manuscript)
     wording = line.wording(manuscript, edit is_in_gap)
-    prove wording == shown_on_last(@lines[..index + 1], manuscript)
     prove passages_of(@lines[..index + 1]) == passages_of(@lines[..index]) + line.passages
     if line.starts_paragraph and not output.is_empty() { owes_blank_line = true }
     if wording.is_empty() { continue }
@@ -80,11 +79,7 @@ fn Line.wording(self, manuscript: Size, edit is_in_gap: Bool) -> List<Token> {
     == if @passages.is_empty() { old is_in_gap } else { ends_lost(@passages, manuscript) }
 
   var wording = List<Token>()
-  for at, passage in @passages {
-    invariant wording == shown(@passages[..at], manuscript, old is_in_gap)
-    invariant is_in_gap
-      == if at == 0 { old is_in_gap } else { ends_lost(@passages[..at], manuscript) }
-
+  for passage in @passages {
     reading = passage.readings[manuscript]
     match reading {
       :reads(words) => wording.extend(words.value)

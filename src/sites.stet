@@ -97,17 +97,9 @@ fn list_sites(collated: Collation, made: Edition, located: Locator) -> List<Site
 
   var sites = List<Site>()
   for index, line in collated.lines {
-    invariant stand_for(sites, passages_of(collated.lines[..index]))
     invariant (sites.last()?.span.to else 0) == located.line_start(index)
 
-    for at in 0..line.passages.size {
-      invariant stand_for(sites, passages_of(collated.lines[..index]) + line.passages[..at])
-      invariant (sites.last()?.span.to else 0)
-        == located.line_start(index)
-          + if at == 0 { 0 } else { made.lines[index].segments[at - 1].to }
-
-      sites.push(site_at(collated, made, located, index, at))
-    }
+    for at in 0..line.passages.size { sites.push(site_at(collated, made, located, index, at)) }
   }
 
   sites

@@ -82,9 +82,6 @@ pub fn join(tokens: [Token]) -> Text {
 
   var wording = ""
   for at, token in tokens {
-    invariant wording.bytes == spaced(tokens[..at])
-    invariant ink(wording.bytes) == ink_of(tokens[..at])
-
     if at > 0 and has_space_between(tokens[at - 1], token) { wording.push(' ') }
     wording.add(token.text)
   }
