@@ -17,8 +17,8 @@ pub data Note { run: Run, span: Span, remark: Remark }
 
 spec fn Run.has(self, at: Int) -> Bool { @from <= at < @to }
 
-spec fn Note.names(self, manuscript: Int) -> Bool {
-  @says_lost(manuscript) or (@remark is :disagreement(entries) and names(entries, manuscript))
+spec fn Note.lists(self, manuscript: Int) -> Bool {
+  @remark is :disagreement(entries) and names(entries, manuscript)
 }
 
 // Whether a note's span is on the lines that it gives, and has no token of a passage outside its
@@ -30,14 +30,18 @@ spec fn Note.is_in_place(self, sites: [Site], located: Locator) -> Bool {
     and @span.to <= sites[@run.to - 1].span.to
 }
 
-// Whether all that a note says is true of one of its passages.
+// Whether what a note says, or implies by leaving a copy out, is true of one of its passages.
 spec fn Note.is_true_of(self, site: Site, base: Size, text: [Token]) -> Bool {
   match @remark {
-    :disagreement(entries) => every entry in entries {
-      every manuscript in entry.manuscripts {
-        not site.agrees(manuscript, text)
-          and site.is_restored_by(manuscript, entry.variant, @span, text)
+    :disagreement(entries) => {
+      every manuscript in 0..site.readings.size {
+        site.agrees(manuscript, text) != @lists(manuscript)
       }
+        and every entry in entries {
+          every manuscript in entry.manuscripts {
+            site.is_restored_by(manuscript, entry.variant, @span, text)
+          }
+        }
     }
     :loss(manuscripts, lender) => {
       is_borrowed = manuscripts.has(base) and @span.from < @span.to
@@ -65,8 +69,17 @@ pub fn gather(collated: Collation, made: Edition, located: Locator) -> List<Note
   // Silence means agreement, so a copy that differs or is lost is always named.
   claim every at, passage in passages {
     every manuscript in 0..collated.manuscripts.size {
-      passage.agrees(manuscript, located.tokens)
-        or any note in result { note.run.has(at) and note.names(manuscript) }
+      if passage.is_lost(manuscript) {
+        any note in result { note.run.has(at) and note.says_lost(manuscript) }
+      }
+    }
+  }
+
+  claim every at, passage in passages {
+    every manuscript in 0..collated.manuscripts.size {
+      if passage.differs(manuscript, located.tokens) {
+        any note in result { note.run.has(at) and note.lists(manuscript) }
+      }
     }
   }
 
@@ -83,5 +96,14 @@ pub fn gather(collated: Collation, made: Edition, located: Locator) -> List<Note
     disagreement_is_true(note, sites, made.base, located)
   }
 
-  (on_losses + on_disagreements).sorted_by(note => note.run.from)
+  notes = (on_losses + on_disagreements).sorted_by(note => note.run.from)
+
+  // Each dispute still has its note after the sort.
+  prove every at, site in sites {
+    if site.dispute is not none {
+      any note in notes { note.run.has(at) and note.remark is :disagreement(_) }
+    }
+  }
+
+  notes
 }

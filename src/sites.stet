@@ -18,6 +18,10 @@ spec fn Site.agrees(self, manuscript: Int, text: [Token]) -> Bool {
     and wording.value == text[@span.from..@span.to]
 }
 
+spec fn Site.differs(self, manuscript: Int, text: [Token]) -> Bool {
+  not (@is_lost(manuscript) or @agrees(manuscript, text))
+}
+
 // Whether a reader gets the copy's own passage by putting the variant in place of as much of the
 // span as lies in it.
 spec fn Site.is_restored_by(
@@ -52,9 +56,7 @@ spec fn Site.has_true_dispute(self, text: [Token]) -> Bool {
 
   @span.from <= dispute.span.from
     and dispute.span.to <= @span.to
-    and any manuscript in 0..@readings.size {
-      not @is_lost(manuscript) and not @agrees(manuscript, text)
-    }
+    and any manuscript in 0..@readings.size { @differs(manuscript, text) }
     and every manuscript in 0..@readings.size {
       @agrees(manuscript, text) != names(dispute.entries, manuscript)
     }
