@@ -8,6 +8,13 @@
   is the base. Nothing is wrapped.
 - **May one place lie inside another, or a copy break off inside a place or a word?** No. The editor
   splits the place in two, or marks the loss before the word.
+- **Should a note show whether a sign at its edge touches the next word?** It does only if that word
+  is inside the place or touches it. `wind {A: blew | B: ,}` and `wind {A: blew | B:}{A: | B: ,}` both
+  give `blew] , B`, though `recover` tells them apart. More would need notes that overlap.
+- **What if the text itself has the edition's signs?** `⟨ ⟩`, `^`, `…` and `]` are printed as typed,
+  in a line and in the words that locate a note, so an editor's own `⟨omi⟩` looks borrowed, and only
+  the lack of a note on a loss says otherwise. Nor is a ” inside a quoted reading escaped. Refusing
+  these would turn away texts that editors do write.
 
 ## Rules that must always hold
 1. Every copy has exactly one reading at each place where it survives. A text that gives it none,

@@ -71,22 +71,42 @@ A copy that isn't named in a note on a disagreement agrees with the edition ther
 | `was ^` | the point after "was" |
 | `add.`, `om.` | the copy adds these words, or omits the edition's |
 | `lac.` | lacuna: the copy's pages are lost. Each loss also has a note of its own, which says nothing of the other copies |
+| `“land; sky” B` | a reading that could be taken for part of the note. A “ that begins a reading is always the note's, so `““Go” B` means that B has `“Go` |
 | `⟨words⟩` | the base is lost, so these are from the first surviving copy, which a note names |
 | `⟨***⟩` | a gap in a recovered copy, or in an edition where every copy is lost |
 
 ## What's proved, and what's tested
-These are proved, each of one step of the work:
-- Given a place's labels and which copies are lost, the place is accepted just when each survivor has
-  exactly one reading, no lost copy is named, and every reading has a copy. Each survivor gets its
-  own reading, and a lost copy gets none.
-- Each passage of an edition has the base's words if the base survives there, or else a survivor's,
-  and is a gap only if every copy is lost.
-- Comparing a passage finds a disagreement just when a survivor differs from the edition. It then
-  lists every copy that differs or is lost, and no other. What it says of each is true, so a lost
-  copy is never taken to agree or to omit.
-- Given which of a line's words count as the same, just the repeated ones are numbered, in order,
-  and no two occurrences get the same number.
+A *passage* is a place with whatever touches it, or the common text between places, loss marks and
+line ends. These are proved, for calls that return:
+- **One reading each.** Given a place's labels and which copies are lost, the place is accepted just
+  when each survivor has exactly one reading, no lost copy is named, and every reading has a copy.
+  Each survivor is assigned its own. Every passage of any text that's read has one reading for each
+  copy, and is made with "lost" for just the copies that the parser then holds to be lost. Following
+  the loss marks, and getting a reading's words from the markup, are only tested.
+- **Recovery.** Given the passages, a recovered copy is exactly its own words in order, with one gap
+  for each run of passages where it's lost, and with its lines and paragraphs. There's one space
+  between words and signs, except where a sign touches its neighbor. Deciding which signs do is only
+  tested.
+- **The edition's text.** Each line has its passages in order, and nothing else. A passage has the
+  base's words if the base survives there, or else the first survivor's, and is a gap only if every
+  copy is lost.
+- **Losses.** Wherever a copy is lost, a note on that loss covers the passage. Such a note covers no
+  passage where a copy that it names survives. If the base is lost, the note's lender has the words
+  that the edition borrowed.
+- **Disagreements.** Wherever a survivor differs from the edition, a note covers the passage, and
+  names just the copies that differ or are lost. Making the change that it gives restores a
+  survivor's own passage, even where omissions were joined. A lost copy is only ever said to be lost.
+- **Locating a note.** A note's first and last words are on the lines that it gives. Given which of
+  a line's words count as the same, just the repeated ones are numbered, in order, and no two
+  occurrences get the same number.
 
-The rest is only tested: reading the markup, telling words apart, recovering a copy, the notes on
-losses, joining omissions, choosing the words that a note quotes, and the printing itself. One test
-makes up texts, and has a separate reader rebuild every copy from the printed edition alone.
+The proofs about an edition stop before it's printed. So these are only tested: the ⟨ ⟩, the words
+that a note quotes and the numbers put on them, and the wording and letters of its remark. So are
+reading the markup, telling words apart, keeping notes few and short, the command line, and that
+nothing crashes.
+
+The tests make up texts of three copies, with commas, semicolons, quotation marks, hyphens,
+apostrophes, places inside words, places that touch, losses and paragraphs. Each recovered copy has to
+match to the last space. A separate reader, with only the printed edition, has to rebuild each copy's
+words and signs on their lines, and its gaps, and to say whose every printed word is. It doesn't
+rebuild the spacing beside a sign.
