@@ -96,6 +96,12 @@ test "a forgotten | doesn't turn a label into words" {
   expect recovered(`{*: item B\: Acre: salt | B:}`)[0] == "item B: Acre: salt"
 }
 
+test "a forgotten | is noticed after a sign, and with a space before the colon" {
+  body = each(`{*: May B : June}`, `{*: May,B: June}`, `{*: May\B: June}`, `{*: JulyB: June}`)
+  expect mistake_in(header + body)
+    == `4:9: expected | before this reading; for a colon in the text, write \:`
+}
+
 test "mistakes in braces and characters" {
   expect mistake_in(header + each("a \{*: x", "a \{*: x\n\ny}"))
     == "4:3: this place has no closing }"
