@@ -102,6 +102,19 @@ test "a forgotten | is noticed after a sign, and with a space before the colon" 
     == `4:9: expected | before this reading; for a colon in the text, write \:`
 }
 
+test "no label that's accepted after a | is taken for words when the | is mistyped" {
+  first = "\{*: " + each("May", "May ", "May,", "“May”", "", "May\n")
+  second = each("B", "BC", "B C", "B,C") + each("", " ", "\t", ",") + each(":}", ": June}")
+  expect recovered("{first}|{second}")[1] is "" | "June"
+  slip = each("", " ", "\\", "/", ";", "¦")
+  expect mistake_in(header + first + slip + second).contains("expected |")
+}
+
+test "a word that only ends in a copy's letter may have a colon" {
+  wording = each("sea", "Acre's", "12a", "e\u{301}a", "SEA", "sea-a", "x:y") + each(":", " :", "::")
+  expect parse("@copy a\n@copy s\n@copy A\n\{*: {wording} so}").recover(0) == "{wording} so\n"
+}
+
 test "mistakes in braces and characters" {
   expect mistake_in(header + each("a \{*: x", "a \{*: x\n\ny}"))
     == "4:3: this place has no closing }"
