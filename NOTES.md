@@ -31,6 +31,8 @@
 - Only the first mistake in a text is reported, and nothing else is printed. Control characters are
   a mistake.
 - Copies' letters may be in any alphabet, and `a` isn't `A`.
+- Inside a place, copies' letters before a colon are refused as a forgotten `|`, unless they only end
+  a longer word. A capital after a small letter, as in `MayB:`, doesn't count as ending one.
 - Readings are compared exactly, so case, spelling and punctuation all make a disagreement. A run of
   spaces is one space, and so is a line break inside braces.
 - Blank lines, comments and lines that only mark where a loss begins or ends have no number, unless

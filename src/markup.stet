@@ -9,7 +9,7 @@ import ./tokens { Token }
 const blanks = ascii_set(" \t")
 const whitespace = ascii_set(" \t\n")
 const ends_plain_text = ascii_set(" \t\n\{}")
-const ends_word_in_place = ascii_set(" \t\n\{}|")
+const ends_text_in_place = ascii_set(" \t\n\{}|:")
 const keyword_letters = ascii_set_where(c => c is 'a'..='z')
 
 // The keywords of `{lost B}` and `{resumes B}`.
@@ -266,6 +266,7 @@ fn Parser.read_letters(edit self) -> List<Char> {
 
 // Reads up to the | or } that ends a reading. A line break in it is only a space.
 fn Parser.read_wording(edit self, place_start: Size) -> Text {
+  start = @scanner.offset()
   var words = List<Text>()
   loop {
     ends_paragraph = @skip_space()
@@ -279,19 +280,32 @@ fn Parser.read_wording(edit self, place_start: Size) -> Text {
     }
 
     if next is some('|' | '}') { return words.join(" ") }
-    if @is_at_label() {
-      fail @scanner.error(`expected | before this reading; for a colon in the text, write \:`)
+    var word = @read_text(ends_text_in_place)
+    while @scanner.peek() == ':' {
+      @refuse_label(start)
+      _ = @scanner.next()
+      word.add(":{@read_text(ends_text_in_place)}")
     }
 
-    words.push(@read_text(ends_word_in_place))
+    words.push(word)
   }
 }
 
-// If a forgotten | went unnoticed, `{*: May B: June}` would give every copy "May B: June".
-fn Parser.is_at_label(self) -> Bool {
-  var ahead = copy @scanner
-  name = ahead.eat_chars_while(c => c == '*' or @collation.letters().has(c))
-  not name.is_empty() and ahead.eat(":")
+// Looks back from a colon in a reading. If a forgotten | went unnoticed, `{*: May B: June}` would
+// give every copy "May B: June".
+fn Parser.refuse_label(self, reading_start: Size) {
+  (typed, _) = unicode.split_suffix_where(@scanner.text_since(reading_start), separates_letters)
+  (before, name) = unicode.split_suffix_where(typed, c => c == '*' or @collation.letters().has(c))
+  first = name.char_list().first() else return
+
+  // A capital after a small letter, as in "MayB", begins a word of its own.
+  (_, small_letters) = unicode.split_suffix_where(before, unicode.is_lower)
+  starts_word = unicode.is_upper(first) and not small_letters.is_empty()
+  if tokens.could_be_continued(before) and not starts_word { return }
+  fail @scanner.error_at(
+    reading_start + before.size,
+    `expected | before this reading; for a colon in the text, write \:`,
+  )
 }
 
 fn Parser.is_all_lost(self) -> Bool { @lost.size == @collation.manuscripts.size }

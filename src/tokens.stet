@@ -1,6 +1,8 @@
 // Splits wording into words and punctuation, and puts it together again.
 import unicode
 
+const max_char_bytes = 4
+
 // Punctuation remembers which neighbors it touched, so that it's spaced properly whichever words a
 // copy has beside it.
 pub type Kind = word | punctuation(touches_left: Bool, touches_right: Bool)
@@ -36,6 +38,12 @@ fn is_in_word(chars: [Char], at: Size) -> Bool {
 // would.
 pub fn could_continue_word(wording: Str) -> Bool {
   not wording.is_empty() and is_in_word("0{wording}".char_list(), 1)
+}
+
+// Whether a letter that touched the wording would run on from its last word, as after "king'".
+pub fn could_be_continued(wording: Str) -> Bool {
+  chars = "{wording.last_bytes(2 * max_char_bytes)}x".char_list()
+  chars.size > 1 and is_in_word(chars, chars.size - 2)
 }
 
 // The only separator in `wording` is the plain space.
