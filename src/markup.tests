@@ -46,6 +46,15 @@ test "a line may end in any system's way" {
   expect parse(text).recover(0) == "one\ntwo\n"
 }
 
+test "a no-break space isn't a reading, or a line" {
+  expect recovered("the \{*: red | B:\u{a0}} sea")[1] == "the sea"
+  expect parse(header + "one\n\u{a0}\ntwo").lines.size == 2
+}
+
+test "a byte-order mark, left where two files were joined, doesn't make text of a comment" {
+  expect recovered("one\n\u{feff}# part 2\ntwo")[0] == "one\ntwo"
+}
+
 test "a place may be typed over several lines" {
   expect recovered("to \{A: the\n  sea\n | BC: land\n} at last")
     == ["to the sea at last", "to land at last", "to land at last"]
