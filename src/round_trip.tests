@@ -68,6 +68,21 @@ test "an edition has the editor's paragraphs" (steps: List<Step>, base: Manuscri
   expect edition_of(drafted, base).after_blank_rows == drafted.paragraph_starts()
 }
 
+const spaces: List<Char> = "\t\u{a0}\u{1680}\u{2003}\u{2009}\u{202f}\u{205f}\u{3000}".char_list()
+const line_ends: List<Text> = ["\r\n", "\r", "\u{2028}", "\u{2029}", "\n\u{feff}"]
+
+test "a text means the same with any kind of space or line end" (
+  steps: List<Step>,
+  space: u8,
+  line_end: u8,
+) {
+  plain = Draft(steps).text
+  retyped = plain
+    .replace("\n", "{line_ends[Int(line_end) % line_ends.size]} ")
+    .replace(" ", "{spaces[Int(space) % spaces.size]}")
+  expect markup.parse(retyped) == markup.parse(plain)
+}
+
 test "a text with a slip in it is read or refused, and never crashes" (
   steps: List<Step>,
   position: u16,
