@@ -35,6 +35,8 @@
   a longer word. A capital after a small letter, as in `MayB:`, doesn't count as ending one.
 - Readings are compared exactly, so case, spelling and punctuation all make a disagreement. A run of
   spaces is one space, and so is a line break inside braces.
+- Every kind of space, even a no-break one, is read and printed as a plain space. Unicode's line and
+  paragraph separators each end a line, and byte-order marks are dropped.
 - Blank lines, comments and lines that only mark where a loss begins or ends have no number, unless
   a gap with no text in it falls there. A line that the base omits keeps its number, and is empty.
 - A recovered copy has no line numbers, and leaves out the lines of which it has nothing.

@@ -6,10 +6,10 @@ import ./collation { Collation, Line, Manuscript, Passage, Reading, has_readings
 import ./labels { Label }
 import ./tokens { Token }
 
-const blanks = ascii_set(" \t")
-const whitespace = ascii_set(" \t\n")
-const ends_plain_text = ascii_set(" \t\n\{}")
-const ends_text_in_place = ascii_set(" \t\n\{}|:")
+const blanks = ascii_set(" ")
+const whitespace = ascii_set(" \n")
+const ends_plain_text = ascii_set(" \n\{}")
+const ends_text_in_place = ascii_set(" \n\{}|:")
 const keyword_letters = ascii_set_where(c => c is 'a'..='z')
 
 // The keywords of `{lost B}` and `{resumes B}`.
@@ -27,7 +27,7 @@ type Parser {
 
 // Fails with a scan.ParseError at the first mistake.
 pub fn parse(text: Str) -> Collation {
-  normalized = text.trim_prefix("\u{feff}").replace("\r\n", "\n").replace("\r", "\n")
+  normalized = with_plain_spaces(text)
   var parser = Parser { scanner: scan.new(normalized) }
   parser.refuse_control_characters()
   var starts_paragraph = false
@@ -52,6 +52,20 @@ pub fn parse(text: Str) -> Collation {
   parser.expect_copies()
   parser.record_final_loss()
   take parser.collation
+}
+
+// An editor can't see which kind of space or line end she typed, so none may change the meaning.
+fn with_plain_spaces(text: Str) -> Text {
+  var plain = ""
+  for c in text.replace("\r\n", "\n").chars {
+    match c {
+      '\u{feff}' => {}
+      '\n' | '\r' | '\u{2028}' | '\u{2029}' => plain.push('\n')
+      else => plain.push_char(if c.is_space() and not is_control(c) { ' ' } else { c })
+    }
+  }
+
+  plain
 }
 
 fn is_control(c: Char) -> Bool {
@@ -246,7 +260,7 @@ fn Parser.read_label(edit self) -> Label {
   :named(letters)
 }
 
-fn separates_letters(c: Char) -> Bool { c is ' ' | '\t' | ',' }
+fn separates_letters(c: Char) -> Bool { c is ' ' | ',' }
 
 // Reads the letters of one or more copies, written as "AB", "A B" or "A, B".
 fn Parser.read_letters(edit self) -> List<Char> {
