@@ -35,6 +35,19 @@ test "an occurrence is counted in the line that's printed" {
   expect notes_on(body, base: 1) == ["1 a] the A", "1 the] his C"]
 }
 
+test "words that look the same are counted together" {
+  expect notes_on("Cam\u{ad}baluc or \{*: Cambaluc | B:}") == ["1 Cambaluc²] om. B"]
+  expect notes_on(`king's or {*: king’s | B:}`) == ["1 king’s²] om. B"]
+}
+
+test "a typeset hyphen doesn't make another occurrence" {
+  expect notes_on("sea\u{2011}road \{*: sea | B:} to sea") == ["1 sea¹] om. B"]
+}
+
+test "a note isn't located by a mark that can't be seen" {
+  expect notes_on("sea,\u{200f} \{*: | B: so} on") == ["1 sea,\u{200f} ^] add. so B"]
+}
+
 test "an omission doesn't hide an occurrence inside another word" {
   expect notes_on(`the {*: sea | A:}-road and {*: the | B: a} sky`).last() == "1 the²] a B"
   expect Edition(markup.parse("@copy A\n@copy B\nthe \{*: sea | A:}-road and the sky"), 0)
