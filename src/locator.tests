@@ -1,3 +1,4 @@
+import ./draft { Word }
 import ./markup
 
 fn locator_for(body: Str) -> Locator { Locator(Edition(markup.parse("@copy A\n" + body), 0)) }
@@ -14,6 +15,47 @@ test "a repeated word is numbered, whatever its case and punctuation" {
   expect lemma_in(line, 1, 3) == "sea¹,"
   expect lemma_in(line, 6, 7) == "their"
   expect lemma_in("on ".repeat(12), 9, 10) == "on¹⁰"
+}
+
+const unseen_marks: List<Char> = "\u{ad}\u{200b}\u{200d}\u{200e}\u{2060}\u{fe00}".char_list()
+
+// Each changes how a character is typed, but not what a reader takes it for.
+type Retyping = typeset | unbreakable | mark_before(u8) | mark_after(u8)
+
+fn Retyping.apply(self, typed: Str) -> Text {
+  match self {
+    :typeset => typed.replace("'", "’").replace("-", "\u{2010}")
+    :unbreakable => typed.replace("-", "\u{2011}")
+    :mark_before(mark) => "{unseen_marks[Int(mark) % unseen_marks.size]}{typed}"
+    :mark_after(mark) => "{typed}{unseen_marks[Int(mark) % unseen_marks.size]}"
+  }
+}
+
+fn as_read(text: Str) -> Text {
+  var seen = text.replace("’", "'").replace("\u{2010}", "-").replace("\u{2011}", "-")
+  for mark in unseen_marks { seen = seen.replace("{mark}", "") }
+  seen
+}
+
+test "lines that look the same are cited in the same way" (
+  words: List<Word>,
+  changes: List<(u16, Retyping)>,
+) {
+  line = (words + [:the]).map(word => word.text).join(" ").replace(" 's", "'s")
+  var typed = line.char_list().map(c => "{c}")
+  for (position, change) in changes {
+    at = Int(position) % typed.size
+    typed[at] = change.apply(typed[at])
+  }
+
+  plain = locator_for(line)
+  retyped = locator_for(typed.join(""))
+  expect retyped.tokens.size == plain.tokens.size
+  for at in 0..plain.tokens.size {
+    for span in [plain.span(0, at, at), plain.span(0, at, at + 1)] {
+      expect as_read(retyped.lemma(span)) == plain.lemma(span)
+    }
+  }
 }
 
 test "only a word's own line counts" {
