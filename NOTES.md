@@ -44,7 +44,8 @@
   could make one word of two: `the {*: sea | B:}-road` gives B "the -road". Copies that have the
   same wording from places that touch close up only if all of them omit the word.
 - Occurrences are of whole words. An apostrophe or a hyphen inside a word is part of it, so "sea's"
-  and "sea-road" aren't occurrences of "sea".
+  and "sea-road" aren't occurrences of "sea". It doesn't matter which kind of apostrophe or hyphen
+  was typed, or whether the word has a mark that can't be seen, such as a soft hyphen.
 - A note leaves out the words with which all of a place's readings begin or end, except one beside
   disputed punctuation. It quotes at most two of the edition's words.
 - Places that touch share a note, and so do neighboring places that the same copies omit.

@@ -17,7 +17,21 @@ pub fn Token.is_word(self) -> Bool { @kind is :word }
 pub fn has_word(tokens: [Token]) -> Bool { tokens.any(token => token.is_word()) }
 
 // Two tokens with the same key are, to a reader, occurrences of the same word.
-pub fn Token.key(self) -> Text { unicode.fold_simple(unicode.nfc(@text)) }
+pub fn Token.key(self) -> Text { unicode.fold_simple(unicode.nfc(as_seen(@text))) }
+
+// Leaves out what can't be seen, such as a soft hyphen, and has one kind of apostrophe and hyphen.
+fn as_seen(text: Str) -> Text {
+  var seen = ""
+  for c in text.chars {
+    match c {
+      '’' => seen.push('\'')
+      '\u{2010}' | '\u{2011}' => seen.push('-')
+      else => if not unicode.is_default_ignorable(c) { seen.push_char(c) }
+    }
+  }
+
+  seen
+}
 
 // Defined by what it leaves out, so that accents and a font's private signs count as letters.
 fn is_word_char(c: Char) -> Bool { not c.is_space() and not unicode.is_punctuation_or_symbol(c) }
@@ -28,7 +42,7 @@ fn is_in_word(chars: [Char], at: Size) -> Bool {
   before = chars.get(at - 1) else return false
   after = chars.get(at + 1) else return false
   match chars[at] {
-    '\'' | '’' | '-' | '·' | '(' | ')' | '[' | ']' => is_word_char(before) and is_word_char(after)
+    '\'' | '-' | '·' | '(' | ')' | '[' | ']' => is_word_char(before) and is_word_char(after)
     ',' | '.' => before.is_digit() and after.is_digit()
     else => false
   }
@@ -37,32 +51,39 @@ fn is_in_word(chars: [Char], at: Size) -> Bool {
 // Whether the wording could run on from a word or a number that it touched, as "-road" and ",000"
 // would.
 pub fn could_continue_word(wording: Str) -> Bool {
-  not wording.is_empty() and is_in_word("0{wording}".char_list(), 1)
+  chars = "0{as_seen(wording)}".char_list()
+  chars.size > 1 and is_in_word(chars, 1)
 }
 
 // Whether a letter that touched the wording would run on from its last word, as after "king'".
 pub fn could_be_continued(wording: Str) -> Bool {
-  chars = "{wording.last_bytes(2 * max_char_bytes)}x".char_list()
+  chars = "{as_seen(wording.last_bytes(2 * max_char_bytes))}x".char_list()
   chars.size > 1 and is_in_word(chars, chars.size - 2)
 }
 
 // The only separator in `wording` is the plain space.
-pub fn split(wording: Str) -> List<Token> {
-  chars = wording.char_list()
-  var tokens = List<Token>()
-  for at, c in chars {
-    if c == ' ' { continue }
-    if not is_in_word(chars, at) {
-      touches_left = at > 0 and chars[at - 1] != ' '
-      touches_right = at + 1 < chars.size and chars[at + 1] != ' '
-      tokens.push(Token { text: "{c}", kind: :punctuation(touches_left, touches_right) })
-    } else if at > 0 and is_in_word(chars, at - 1) {
-      tokens[tokens.size - 1].text.push_char(c)
-    } else {
+pub fn split(wording: Str) -> List<Token> { wording.words().list().flat_map(split_unspaced) }
+
+// What can't be seen stays with the token that it touches.
+fn split_unspaced(text: Str) -> List<Token> {
+  (unseen_start, rest) = unicode.split_prefix_where(text, unicode.is_default_ignorable)
+  if rest.is_empty() { return [Token { text, kind: :punctuation(false, false) }] }
+  seen = as_seen(rest).char_list()
+  var tokens = List<Token>(), at: Size = 0
+  for c in rest.chars {
+    is_seen = not unicode.is_default_ignorable(c)
+    if is_seen and not is_in_word(seen, at) {
+      tokens.push(Token { text: "{c}", kind: :punctuation(at > 0, at + 1 < seen.size) })
+    } else if is_seen and (at == 0 or not is_in_word(seen, at - 1)) {
       tokens.push(Token { text: "{c}" })
+    } else {
+      tokens[tokens.size - 1].text.push_char(c)
     }
+
+    if is_seen { at += 1 }
   }
 
+  tokens[0].text.insert(0, unseen_start)
   tokens
 }
 
