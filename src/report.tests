@@ -113,6 +113,10 @@ test "a loss comes before a disagreement that begins with it" {
   expect notes_on(`{lost B} {*: red | C:}`) == ["1 red] lac. B", "1 red] om. C; lac. B"]
 }
 
+test "a loss that begins on a line that the base omits is listed under the line that it gives" {
+  expect notes_on("\{lost B} \{*: | C: one}\ntwo") == ["1 ^] add. one C; lac. B", "2 two] lac. B"]
+}
+
 test "only the base's loss is split where the lender changes" {
   expect notes_on(`{lost D} one {lost A} two {lost B} three`)
     == ["1 one … three] lac. D", "1 two] lac. A (text from B)", "1 three] lac. AB (text from C)"]
