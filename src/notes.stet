@@ -83,6 +83,8 @@ pub fn gather(collated: Collation, made: Edition, located: Locator) -> List<Note
     }
   }
 
+  // A reader can look a note up by its line number.
+  claim every at in 1..result.size { result[at - 1].span.first_line <= result[at].span.first_line }
   claim every at in 1..result.size { result[at - 1].run.from <= result[at].run.from }
 
   sites = list_sites(collated, made, located)
