@@ -85,7 +85,10 @@ pub fn gather(collated: Collation, made: Edition, located: Locator) -> List<Note
 
   // A reader can look a note up by its line number.
   claim every at in 1..result.size { result[at - 1].span.first_line <= result[at].span.first_line }
-  claim every at in 1..result.size { result[at - 1].run.from <= result[at].run.from }
+  claim every at in 1..result.size {
+    result[at - 1].span.first_line < result[at].span.first_line
+      or result[at - 1].run.from <= result[at].run.from
+  }
 
   sites = list_sites(collated, made, located)
   on_losses = losses(sites, collated.manuscripts.size, made.base)
@@ -98,7 +101,7 @@ pub fn gather(collated: Collation, made: Edition, located: Locator) -> List<Note
     disagreement_is_true(note, sites, made.base, located)
   }
 
-  notes = (on_losses + on_disagreements).sorted_by(note => note.run.from)
+  notes = (on_losses + on_disagreements).sorted_by(note => (note.span.first_line, note.run.from))
 
   // Each dispute still has its note after the sort.
   prove every at, site in sites {
