@@ -29,6 +29,12 @@ test "a note has only the words that differ, and has them whole" {
   expect notes_on(`we sailed{*: , | B: .} then`) == ["1 sailed,] sailed. B"]
 }
 
+test "a word that begins or ends in brackets is quoted whole" {
+  expect notes_on(`{*: dom(inus) | B: dom(ini)},`) == ["1 dom(inus)] dom(ini) B"]
+  expect notes_on(`{*: th[e] | B: th[y]}`) == ["1 th[e]] “th[y]” B"]
+  expect notes_on(`{*: (con)tra | B: (ex)tra}`) == ["1 (con)tra] (ex)tra B"]
+}
+
 test "an occurrence is counted in the line that's printed" {
   body = `{A: the | *: a} king and {*: the | C: his} queen`
   expect notes_on(body, base: 0) == ["1 the¹] a BCD", "1 the²] his C"]
