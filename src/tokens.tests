@@ -16,6 +16,17 @@ test "so are a curly apostrophe, a raised dot, square brackets and a decimal poi
   expect pieces(word) == word
 }
 
+test "brackets around any part of a word belong to it, and those around all of it don't" {
+  (open, close) = each(("(", ")"), ("[", "]"))
+  word = "domini"
+  from = each(0..word.size)
+  to = each(from + 1..=word.size)
+  expanded = "{word[..from]}{open}{word[from..to]}{close}{word[to..]}"
+  expected = if to - from == word.size { "{open}/{word}/{close}" } else { expanded }
+  expect pieces(expanded) == expected
+  expect pieces("{open}{expanded}{close},") == "{open}/{expected}/{close}/,"
+}
+
 test "case, and how an accent was typed, don't make a different word" {
   expect Token { text: "Cite\u{301}" }.key() == Token { text: "cité" }.key()
   expect Token { text: "cite" }.key() != Token { text: "cité" }.key()
