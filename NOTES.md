@@ -46,6 +46,8 @@
 - Occurrences are of whole words. An apostrophe or a hyphen inside a word is part of it, so "sea's"
   and "sea-road" aren't occurrences of "sea". It doesn't matter which kind of apostrophe or hyphen
   was typed, or whether the word has a mark that can't be seen, such as a soft hyphen.
+- Brackets around part of a word belong to it, so "th[e]" is quoted whole, and isn't an occurrence of
+  "the".
 - A note leaves out the words with which all of a place's readings begin or end, except one beside
   disputed punctuation. It quotes at most two of the edition's words.
 - Places that touch share a note, and so do neighboring places that the same copies omit.

@@ -38,7 +38,7 @@ fn is_word_char(c: Char) -> Bool { not c.is_space() and not unicode.is_punctuati
 
 // Punctuation belongs to a word when it's inside one, as in "king's", "d(omi)ni" and "1,000".
 fn is_in_word(chars: [Char], at: Size) -> Bool {
-  if is_word_char(chars[at]) { return true }
+  if is_word_char(chars[at]) or brackets_part_of_word(chars, at) { return true }
   before = chars.get(at - 1) else return false
   after = chars.get(at + 1) else return false
   match chars[at] {
@@ -46,6 +46,24 @@ fn is_in_word(chars: [Char], at: Size) -> Bool {
     ',' | '.' => before.is_digit() and after.is_digit()
     else => false
   }
+}
+
+// Whether this is a bracket whose partner is inside the word, as in "dom(inus)" and "[t]he".
+fn brackets_part_of_word(chars: [Char], at: Size) -> Bool {
+  (partner, step): (Char, Int) = match chars[at] {
+    '(' => (')', 1)
+    '[' => (']', 1)
+    ')' => ('(', -1)
+    ']' => ('[', -1)
+    else => return false
+  }
+
+  var other = at + step
+  while chars.get(other) is some(c) and is_word_char(c) { other += step }
+  other != at + step
+    and chars.get(other) == partner
+    and chars.get(other + step) is some(beyond)
+    and is_word_char(beyond)
 }
 
 // Whether the wording could run on from a word or a number that it touched, as "-road" and ",000"
