@@ -85,6 +85,16 @@ test "a reading can't pass for an omission, an addition or the end of a lemma" {
   expect notes_on(`{*: sea | B: om. | C: add. x | D: x]}`) == ["1 sea] “om.” B; “add. x” C; “x]” D"]
 }
 
+test "the text's own caret can't pass for a point" {
+  expect notes_on(`was {lost B}{resumes B} ^ fair`) == ["1 was ^] lac. B"]
+  expect notes_on(`{lost B} was ^ {resumes B} fair`) == ["1 was “^”] lac. B"]
+}
+
+test "a copy's own dots or superscript can't pass for the edition's words" {
+  expect notes_on(`{*: salt and silk | B: salt … silk}`) == ["1 salt … silk] “salt … silk” B"]
+  expect notes_on(`m {*: m | B: m²}`) == ["1 m²] “m²” B"]
+}
+
 test "a loss has a note of its own, even where the survivors agree" {
   expect notes_on("the sea \{lost B D} and the\nland and the \{resumes B D} sky of the north")
     == ["1–2 and … the¹] lac. BD"]
