@@ -25,6 +25,8 @@ pub table Word  | text: Str {
   hyphen_sea    | "-sea"
   sea_road      | "sea-road"
   lake          | "lac."
+  caret         | "^"
+  dots          | "…"
 }
 
 pub type Manuscript = Int where 0 <= it <= 2

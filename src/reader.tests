@@ -101,14 +101,14 @@ fn read_note(printed: [Piece], row: Str) -> Note {
   (remark, lender) = ending.cut_text(" (text from ")
   lines =
     line_numbers.split_text("–").map(digits => digits.to_int() else panic("not a line number"))
-  (from, to) = locate(printed, lemma, lines[0], lines[lines.size - 1])
+  (from, to) = locate(printed, hide_own_signs(lemma), lines[0], lines[lines.size - 1])
   expect lender is none or from < to
   Note { line: lines[0], from, to, remark, lender: lender.map(name => copy name.trim_suffix(")")) }
 }
 
 // Returns the one range that a quotation fits. A repeated word fits only with its number.
 fn find(printed: [Piece], quotation: Str, first_line: Int, last_line: Int) -> (Size, Size) {
-  quoted = pieces(quotation)
+  quoted = pieces(show_own_signs(quotation))
   var ranges = List<(Size, Size)>()
   for from in 0..=printed.size - quoted.size {
     to = from + quoted.size
@@ -129,6 +129,10 @@ fn Piece.is_sign(self) -> Bool { @text != gap and not @text.chars.any(is_letter)
 fn Piece.can_mean(self, printed: Piece) -> Bool {
   @text == printed.text and (@number == printed.number or (@is_sign() and @number.is_empty()))
 }
+
+// A lemma has the text's own ^ and … in “ ”. These stand in for them while the note's are read.
+fn hide_own_signs(lemma: Str) -> Text { lemma.replace("“^”", "△").replace("“…”", "○") }
+fn show_own_signs(quotation: Str) -> Text { quotation.replace("△", "^").replace("○", "…") }
 
 fn locate(printed: [Piece], lemma: Str, first: Int, last: Int) -> (Size, Size) {
   expect pieces(lemma).count(piece => not piece.is_sign()) <= 2
@@ -163,6 +167,7 @@ fn read_entry(remark: Str) -> (Text, Str, Str) {
 
   (first, rest) = entry.cut_text("; ")
   (variant, some(letters)) = first.cut_last(' ') else panic("an entry names no copies")
+  expect not variant.contains("…") and not variant.has('^')
   wording = match variant {
     "om." => ""
     "lac." => gap
