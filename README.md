@@ -69,6 +69,7 @@ A copy that isn't named in a note on a disagreement agrees with the edition ther
 | `the²` | the second "the" on that line, counting "The" too |
 | `salt … camels` | these words and all between |
 | `was ^` | the point after "was" |
+| `“^”`, `“…”`, `“m²”` | before the `]`: the text's own caret, dots or superscript |
 | `add.`, `om.` | the copy adds these words, or omits the edition's |
 | `lac.` | lacuna: the copy's pages are lost. Each loss also has a note of its own, which says nothing of the other copies |
 | `“land; sky” B` | a reading that could be taken for part of the note. A “ that begins a reading is always the note's, so `““Go” B` means that B has `“Go` |

@@ -197,13 +197,17 @@ fn Locator.last_word(self, from: Size, to: Size) -> Size? {
   from + try @tokens[from..to].find_last_where(token => token.is_word())
 }
 
+// Whether the text has a sign of its own, as m² does, that could pass for one that a lemma adds.
+pub fn has_lemma_sign(text: Str) -> Bool {
+  text.chars.any(c => c is '^' | '…' or superscripts.has(c))
+}
+
 // Punctuation is numbered only when there's no word to find it by.
 fn Locator.quote(self, from: Size, to: Size) -> Text {
   var quoted = copy @tokens[from..to]
   has_word = tokens.has_word(quoted)
   for at, edit token in quoted {
-    // A word's own superscript, as in m², mustn't pass for a number of ours.
-    if token.text.chars.any(c => superscripts.has(c)) { token.text = "“{token.text}”" }
+    if has_lemma_sign(token.text) { token.text = "“{token.text}”" }
     if @occurrences[from + at] is some(number) and (token.is_word() or not has_word) {
       for digit in "{number}".bytes { token.text.push_char(superscripts[digit - '0']) }
     }

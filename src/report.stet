@@ -91,6 +91,7 @@ fn cited(words: [Token]) -> Text {
   wording = tokens.join(words)
   is_confusing = wording.has(';')
     or wording.has(']')
+    or locator.has_lemma_sign(wording)
     or wording.starts_with("“")
     or abbreviations.any(short => wording.starts_with(short))
   if is_confusing { "“{wording}”" } else { wording }
