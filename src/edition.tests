@@ -20,6 +20,15 @@ test "where the base is lost, the first survivor's words are in brackets" {
   expect editions(`to {lost B} {A: | C: old} {resumes B} Tyre`)[1] == "to Tyre"
 }
 
+test "the editor's own angle brackets can't pass for the edition's" {
+  expect editions(`we ⟨all⟩ {lost B} came`)[1] == "we ⟨all⟩ ⟪came⟫"
+  expect editions(`⟪we⟫ ⟨all⟩ {lost B} came`)[1] == "⟪we⟫ ⟨all⟩ ⟪⟪came⟫⟫"
+}
+
+test "borrowed asterisks can't pass for a gap" {
+  expect editions("one \{lost B}\n***")[1] == "one\n⟪***⟫"
+}
+
 test "where every copy is lost, there's a gap" {
   expect editions(`we {lost ABC}{resumes A} home`)
     == ["we ⟨***⟩ home", "we ⟨***⟩ ⟨home⟩", "we ⟨***⟩ ⟨home⟩"]
