@@ -27,6 +27,9 @@ pub table Word  | text: Str {
   lake          | "lac."
   caret         | "^"
   dots          | "…"
+  open_angle    | "⟨sea"
+  close_angle   | "the⟩"
+  asterisks     | "***"
 }
 
 pub type Manuscript = Int where 0 <= it <= 2

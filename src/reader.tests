@@ -30,15 +30,16 @@ fn is_in_word(chars: [Char], at: Size) -> Bool {
   0 < at < chars.size - 1 and is_letter(chars[at - 1]) and is_letter(chars[at + 1])
 }
 
-pub fn pieces(text: Str, line: Int = 0) -> List<Piece> {
+// Only an edition's lines have `brackets`, which are the two around borrowed words.
+pub fn pieces(text: Str, line: Int = 0, brackets: Str = "") -> List<Piece> {
   chars = text.replace(gap, "□").char_list()
   var found = List<Piece>(), follows_space = true, is_bracketed = false
   for at, c in chars {
     if c == ' ' {
       follows_space = true
-    } else if c is '⟨' | '⟩' {
-      expect is_bracketed == (c == '⟩')
-      is_bracketed = c == '⟨'
+    } else if brackets.contains("{c}") {
+      expect is_bracketed == brackets.ends_with("{c}")
+      is_bracketed = not is_bracketed
     } else if superscripts.has(c) {
       found[found.size - 1].number.push_char(c)
     } else if at > 0 and is_in_word(chars, at - 1) and is_in_word(chars, at) {
@@ -49,7 +50,7 @@ pub fn pieces(text: Str, line: Int = 0) -> List<Piece> {
     }
   }
 
-  expect not is_bracketed and not text.contains("⟨⟩")
+  expect not is_bracketed and (brackets.is_empty() or not text.contains(brackets))
   found
 }
 
@@ -71,10 +72,11 @@ pub fn Page.new(printed: Str) -> Page {
   (text, notes) = printed.cut_text("Notes\n")
   var page = Page {}
   rows = text.lines()
+  brackets = if rows.has("Any borrowed words are in ⟪ ⟫, not ⟨ ⟩.") { "⟪⟫" } else { "⟨⟩" }
   for at, row in rows {
     (margin, body) = row.trim().cut(' ')
     line = margin.to_int() else continue
-    page.pieces += numbered(pieces(body else "", line))
+    page.pieces += numbered(pieces(body else "", line, brackets))
     if line > 1 and rows[at - 1].is_empty() { page.after_blank_rows.push(line) }
   }
 
