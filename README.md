@@ -74,6 +74,7 @@ A copy that isn't named in a note on a disagreement agrees with the edition ther
 | `lac.` | lacuna: the copy's pages are lost. Each loss also has a note of its own, which says nothing of the other copies |
 | `“land; sky” B` | a reading that could be taken for part of the note. A “ that begins a reading is always the note's, so `““Go” B` means that B has `“Go` |
 | `⟨words⟩` | the base is lost, so these are from the first surviving copy, which a note names |
+| `⟪words⟫` | the same, in an edition whose text has ⟨ ⟩ of its own or borrows `***`. A line above the text says so |
 | `⟨***⟩` | a gap in a recovered copy, or in an edition where every copy is lost |
 
 ## What's proved, and what's tested

@@ -9,12 +9,18 @@ pub data Segment { from: Size, to: Size, source: Size? }
 // Has a segment for each passage of the collation's line.
 pub data Line { tokens: List<Token> = [], segments: List<Segment> = [] }
 
-pub data Edition { base: Size, lines: List<Line> }
+// What goes around borrowed words.
+pub data Brackets { open: Text, close: Text }
+
+pub const usual_brackets = Brackets { open: "⟨", close: "⟩" }
+
+pub data Edition { base: Size, lines: List<Line>, brackets: Brackets }
 
 pub fn Edition.new(collated: Collation, base: Size) -> Edition {
   claim result.base == base and result.is_of(collated)
 
-  Edition { base, lines: collated.lines.map(line => lay_out(line.passages, base)) }
+  lines = collated.lines.map(line => lay_out(line.passages, base))
+  Edition { base, lines, brackets: choose_brackets(lines, base) }
 }
 
 pub spec fn Edition.is_of(self, collated: Collation) -> Bool {
@@ -68,20 +74,48 @@ fn choose_source(readings: [Reading], base: Size) -> Size? {
 }
 
 // Returns the copy that a segment's words were borrowed from, if they aren't the base's.
-pub fn Edition.lender(self, segment: Segment) -> Size? {
-  if segment.source == @base { none } else { segment.source }
+pub fn Segment.lender(self, base: Size) -> Size? {
+  if @source == base { none } else { @source }
+}
+
+// Returns where each run of borrowed tokens begins and ends.
+fn Line.borrowed_runs(self, base: Size) -> List<(Size, Size)> {
+  var runs = List<(Size, Size)>()
+  for run in @segments.chunks_by(segment => segment.lender(base) is none) {
+    from = run[0].from
+    to = run[run.size - 1].to
+    if run[0].lender(base) is not none and from < to { runs.push((from, to)) }
+  }
+
+  runs
+}
+
+// Whether the line has ⟨ ⟩ of its own, or borrows asterisks that would look like a gap in them.
+fn Line.clashes_with_usual_brackets(self, base: Size) -> Bool {
+  @tokens.any(
+    token => token != tokens.gap
+      and (token.text.contains(usual_brackets.open) or token.text.contains(usual_brackets.close))
+  ) or @borrowed_runs(base).any(((from, to)) => tokens.join(@tokens[from..to]) == "***")
+}
+
+fn choose_brackets(lines: [Line], base: Size) -> Brackets {
+  if not lines.any(line => line.clashes_with_usual_brackets(base)) { return usual_brackets }
+  text = lines.map(line => tokens.join(line.tokens)).join("\n")
+  var open = "⟪", close = "⟫"
+  while text.contains(open) or text.contains(close) {
+    (open, close) = (open.repeat(2), close.repeat(2))
+  }
+
+  Brackets { open, close }
 }
 
 // Borrowed words are bracketed on each line, so that no line can be quoted as the base's.
 pub fn Edition.line_text(self, index: Size) -> Text {
   line = @lines[index]
   var marked = copy line.tokens
-  for run in line.segments.chunks_by(segment => @lender(segment) is none) {
-    from = run[0].from
-    to = run[run.size - 1].to
-    if @lender(run[0]) is none or from == to { continue }
-    marked[from].text.insert(0, "⟨")
-    marked[to - 1].text.add("⟩")
+  for (from, to) in line.borrowed_runs(@base) {
+    marked[from].text.insert(0, @brackets.open)
+    marked[to - 1].text.add(@brackets.close)
   }
 
   tokens.join(marked)

@@ -1,7 +1,7 @@
 // Writes out an edition for a reader.
 import ./collation { Collation }
 import ./differences { Entry, Variant }
-import ./edition { Edition }
+import ./edition { Brackets, Edition, usual_brackets }
 import ./locator { Locator }
 import ./notes { Note }
 import ./tokens { Token }
@@ -12,6 +12,7 @@ pub fn render(collated: Collation, base: Size) -> Text {
   made = Edition(collated, base)
   sections = [
     list_of_copies(collated, base),
+    legend(made.brackets),
     numbered_text(collated, made),
     list_of_notes(collated, made),
   ]
@@ -26,6 +27,11 @@ fn list_of_copies(collated: Collation, base: Size) -> Text {
   }
 
   output
+}
+
+fn legend(brackets: Brackets) -> Text {
+  if brackets == usual_brackets { return "" }
+  "Any borrowed words are in {brackets.open} {brackets.close}, not ⟨ ⟩.\n"
 }
 
 fn numbered_text(collated: Collation, made: Edition) -> Text {

@@ -128,5 +128,5 @@ fn site_at(collated: Collation, made: Edition, located: Locator, index: Size, at
     entries: found.entries,
   })
 
-  Site { span, readings, lender: made.lender(segment), dispute }
+  Site { span, readings, lender: segment.lender(made.base), dispute }
 }
