@@ -169,3 +169,8 @@ test "mistakes in marking a loss" {
   expect mistake_in(header + `{lost}`) == "4:6: expected a copy's letter"
   expect mistake_in(header + `{lost B 2}`) == "4:9: expected } after the copies' letters"
 }
+
+test "a gap can't be typed as a reading" {
+  expect mistake_in(header + `we {*: came | B: ⟨***⟩} home`)
+    == `4:4: ⟨***⟩ would pass for lost pages; mark those as in {lost A}, or else write ⟨* * *⟩`
+}
