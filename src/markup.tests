@@ -174,3 +174,18 @@ test "a gap can't be typed as a reading" {
   expect mistake_in(header + `we {*: came | B: ⟨***⟩} home`)
     == `4:4: ⟨***⟩ would pass for lost pages; mark those as in {lost A}, or else write ⟨* * *⟩`
 }
+
+test "a gap can't be typed in a place, outside one, or partly in each" {
+  signs = tokens.gap.text.char_list().map(c => "{c}")
+  from = each(0..=signs.size)
+  to = each(from..=signs.size)
+  inside = signs[from..to].join("")
+  middle = each(inside, "\{*: x | C: {inside}}", "\{*: {inside}}")
+  body = each("", "a", "\{lost B} ") + signs[..from].join("") + middle + signs[to..].join("")
+  expect mistake_in(header + body).contains("would pass for lost pages")
+}
+
+test "an editor may mark a gap of her own in another way" {
+  body = each("⟨* * *⟩", "⟨…⟩", "***")
+  expect recovered(body) == [body, body, body]
+}
