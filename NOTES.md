@@ -11,10 +11,8 @@
 - **Should a note show whether a sign at its edge touches the next word?** It does only if that word
   is inside the place or touches it. `wind {A: blew | B: ,}` and `wind {A: blew | B:}{A: | B: ,}` both
   give `blew] , B`, though `recover` tells them apart. More would need notes that overlap.
-- **What if the text itself has the edition's signs?** `⟨ ⟩`, `^`, `…` and `]` are printed as typed,
-  in a line and in the words that locate a note, so an editor's own `⟨omi⟩` looks borrowed, and only
-  the lack of a note on a loss says otherwise. Nor is a ” inside a quoted reading escaped. Refusing
-  these would turn away texts that editors do write.
+- **May an editor type `⟨***⟩` for a gap that she conjectures?** No, since a recovered copy would seem
+  to have lost pages there. She can write `⟨* * *⟩`. To allow it, a loss would need another sign.
 
 ## Rules that must always hold
 1. Every copy has exactly one reading at each place where it survives. A text that gives it none,

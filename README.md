@@ -56,7 +56,7 @@ This is examples/voyage.txt:
   reading. `*` stands for all the survivors that aren't named, and `B:` alone means that B omits the
   words. Whatever touches the braces joins each reading.
 - `{lost C}` is where C breaks off, and `{resumes C}` where it begins again, if it does. Each may name
-  several copies. They go between words, and outside places.
+  several copies. They go between words, and outside places. Typing the sign `⟨***⟩` is refused.
 - A blank line starts a paragraph, and a line that begins with `#` is a comment.
 - A backslash before any of `{ } | : # @ \` makes it plain text.
 

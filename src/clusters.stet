@@ -17,6 +17,16 @@ pub fn plain_text(pieces: [Piece]) -> Text? {
   whole
 }
 
+// Whether some copy's text has the sign that stands for lost pages.
+pub fn spells_gap(pieces: [Piece], manuscript_count: Size) -> Bool {
+  if plain_text(pieces) is some(text) { return text.contains(tokens.gap.text) }
+  for manuscript in 0..manuscript_count {
+    if text_of(pieces, manuscript) is some(text) and text.contains(tokens.gap.text) { return true }
+  }
+
+  false
+}
+
 // Returns each manuscript's reading.
 pub fn read(pieces: [Piece], manuscript_count: Size) -> List<Reading> {
   claim result.size == manuscript_count

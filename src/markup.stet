@@ -123,7 +123,9 @@ fn Parser.read_line(edit self) -> List<Passage> {
     } else if @is_all_lost() {
       fail @scanner.error("every copy is lost here, so none can have this text")
     } else {
+      start = @scanner.offset()
       pieces = @read_cluster()
+      @refuse_gap(pieces, start)
       @add_cluster(pieces)
       @newly_lost.clear()
       touches_text = true
@@ -160,6 +162,15 @@ fn Parser.read_cluster(edit self) -> List<Piece> {
   }
 
   pieces
+}
+
+fn Parser.refuse_gap(self, pieces: [Piece], start: Size) {
+  if clusters.spells_gap(pieces, @collation.manuscripts.size) {
+    fail @scanner.error_at(
+      start,
+      `⟨***⟩ would pass for lost pages; mark those as in {lost A}, or else write ⟨* * *⟩`,
+    )
+  }
 }
 
 fn Parser.add_cluster(edit self, pieces: [Piece]) {
