@@ -23,6 +23,8 @@ test "where the base is lost, the first survivor's words are in brackets" {
 test "the editor's own angle brackets can't pass for the edition's" {
   expect editions(`we ⟨all⟩ {lost B} came`)[1] == "we ⟨all⟩ ⟪came⟫"
   expect editions(`⟪we⟫ ⟨all⟩ {lost B} came`)[1] == "⟪we⟫ ⟨all⟩ ⟪⟪came⟫⟫"
+  half = each("⟨ ⟪", "⟩ ⟫")
+  expect editions("{half} \{lost B} came")[1] == "{half} ⟪⟪came⟫⟫"
 }
 
 test "borrowed asterisks can't pass for a gap" {

@@ -32,6 +32,7 @@ test "punctuation closes up over an omitted word" {
 test "closing up never makes one word of two" {
   expect recovered(`the {*: sea | B:}-road`)[1] == "the -road"
   expect recovered(`the {*: king | B:}'s men`)[1] == "the 's men"
+  expect recovered("the \{*: sea | B:}\u{2011}road")[1] == "the \u{2011}road"
   expect recovered(`day 5 {*: 1 | B:},000 men`)[1] == "day 5 ,000 men"
 }
 
@@ -131,7 +132,7 @@ test "mistakes in braces and characters" {
     == `4:1: this place has to be closed before the next {`
   expect mistake_in(header + "A: x | B: y}")
     == `4:12: this } closes nothing; for a brace in the text, write \}`
-  expect mistake_in(header + each("a\u{1b}[2J", "a\u{7f}", "é\u{9b}2J"))
+  expect mistake_in(header + each("a\u{1b}[2J", "a\u{7f}", "é\u{9b}2J", "a\u{c}", "a\u{85}"))
     == "4:2: this is a control character, and not text"
 }
 

@@ -105,6 +105,7 @@ test "a loss has a note of its own, even where the survivors agree" {
 test "a loss of the base says whose words are printed" {
   expect notes_on(`one {lost A} two {lost B} three {resumes A B} four`)
     == ["1 two] lac. A (text from B)", "1 three] lac. AB (text from C)"]
+  expect notes_on(`{lost A B C} one`) == ["1 one] lac. ABC (text from D)"]
 }
 
 test "a loss where the edition has no words is still noted" {

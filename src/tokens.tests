@@ -39,6 +39,7 @@ table Keystroke | text: Str {
   comma         | ","
   hyphen        | "-"
   quote         | "“"
+  soft_hyphen   | "\u{ad}"
 }
 
 test "joining gives back what was split, with single spaces" (keys: List<Keystroke>) {
