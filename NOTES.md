@@ -13,6 +13,16 @@
   give `blew] , B`, though `recover` tells them apart. More would need notes that overlap.
 - **May an editor type `⟨***⟩` for a gap that she conjectures?** No, since a recovered copy would seem
   to have lost pages there. She can write `⟨* * *⟩`. To allow it, a loss would need another sign.
+- **Should notes use escapes, so that none can ever be read in two ways?** They don't, since a
+  backslash would clutter every `th[e]` and every quoted speech. So three rare texts can imitate a note:
+  - `sea] “x;” B; “y;” C` is also printed if C alone reads `x;” B; “y;`.
+  - `a] “b] c” B` is also printed if the edition has `a] “b`, and B reads `c”`.
+  - `“m²”]` is either the word `m²` or a second `m` in quotation marks, if a line has both.
+- **Should a long place be split into several notes?** It isn't, and nor are places with no space
+  between them. So in a script without spaces, all the places of a line share one long note. Splitting
+  would mean guessing how the readings line up, and where the words end.
+- **Do readings disagree if they only differ in how they were typed?** Yes, so an `é` typed as one
+  character and as two gives `cité] cité B`. Otherwise one copy's characters would have to be changed.
 
 ## Rules that must always hold
 1. Every copy has exactly one reading at each place where it survives. A text that gives it none,

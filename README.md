@@ -62,7 +62,8 @@ This is examples/voyage.txt:
 
 ## Reading the notes
 A note gives a line number, the edition's words up to `]`, and what other copies have in their place.
-A copy that isn't named in a note on a disagreement agrees with the edition there.
+Their letters come last and are run together, so `The] A BC` means that B and C have "A". A copy that
+isn't named in a note on a disagreement agrees with the edition there.
 
 | Sign | Meaning |
 |-|-|
@@ -98,17 +99,19 @@ line ends. These are proved, for calls that return:
 - **Disagreements.** Wherever a survivor differs from the edition, a note covers the passage, and
   names just the copies that differ or are lost. Making the change that it gives restores a
   survivor's own passage, even where omissions were joined. A lost copy is only ever said to be lost.
-- **Locating a note.** A note's first and last words are on the lines that it gives. Given which of
-  a line's words count as the same, just the repeated ones are numbered, in order, and no two
-  occurrences get the same number.
+- **Locating a note.** A note's first and last words are on the lines that it gives, and notes are in
+  the order of their first lines. Given which of a line's words count as the same, just the repeated
+  ones are numbered, in order, and no two occurrences get the same number.
 
 The proofs about an edition stop before it's printed. So these are only tested: the ⟨ ⟩, the words
 that a note quotes and the numbers put on them, and the wording and letters of its remark. So are
-reading the markup, telling words apart, keeping notes few and short, the command line, and that
-nothing crashes.
+reading the markup, telling words apart, keeping notes few and short, giving each just once, the
+command line, and that nothing crashes.
 
 The tests make up texts of three copies, with commas, semicolons, quotation marks, hyphens,
-apostrophes, places inside words, places that touch, losses and paragraphs. Each recovered copy has to
-match to the last space. A separate reader, with only the printed edition, has to rebuild each copy's
-words and signs on their lines, and its gaps, and to say whose every printed word is. It doesn't
-rebuild the spacing beside a sign.
+apostrophes, carets, dots, angle brackets, places inside words, places that touch, losses and
+paragraphs. Each recovered copy has to match to the last space. A separate reader, with only the
+printed edition, has to rebuild each copy's words and signs on their lines, and its gaps, and to say
+whose every printed word is. It doesn't rebuild the spacing beside a sign. Square brackets and
+superscripts in the text are only tested by examples, and NOTES.md lists the rare notes that they let
+be read in two ways.
