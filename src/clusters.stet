@@ -30,11 +30,13 @@ pub fn spells_gap(pieces: [Piece], manuscript_count: Size) -> Bool {
 // Returns each manuscript's reading.
 pub fn read(pieces: [Piece], manuscript_count: Size) -> List<Reading> {
   claim result.size == manuscript_count
-  claim every manuscript, reading in result { (reading is :lost) == is_lost(pieces, manuscript) }
+  claim every manuscript, reading in result {
+    (reading is :absent(_)) == is_lost(pieces, manuscript)
+  }
 
   texts = List.filled_by(manuscript_count, manuscript => text_of(pieces, manuscript))
   texts.map(own => {
-    text = own else return Reading.lost
+    text = own else return Reading.absent(:lost)
     Reading.reads(Frozen.of(close_up(text, pieces, texts)))
   })
 }

@@ -5,8 +5,11 @@ import ./tokens { Token, ink, ink_of }
 
 pub data Manuscript { letter: Char, description: Text }
 
-// A copy that omits a passage reads no tokens there, which isn't the same as being lost.
-pub type Reading = lost | reads(Frozen<List<Token>>)
+// Why a copy has no say in a passage.
+pub type Absence = | lost
+
+// A copy that omits a place's words reads no tokens there, which isn't the same as being absent.
+pub type Reading = absent(Absence) | reads(Frozen<List<Token>>)
 
 // The readings are in the order of the manuscripts' declarations.
 pub data Passage { readings: List<Reading> }

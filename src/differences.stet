@@ -1,9 +1,9 @@
 // Works out how the copies differ from an edition's words in one passage.
-import ./collation { Reading }
+import ./collation { Absence, Reading }
 import ./tokens { Token }
 
 // What a copy has in place of the disputed words.
-pub type Variant = lost | omits | reads(List<Token>)
+pub type Variant = absent(Absence) | omits | reads(List<Token>)
 
 pub data Entry { variant: Variant, manuscripts: List<Size> }
 
@@ -20,11 +20,11 @@ spec fn agrees(reading: Reading, printed: [Token]) -> Bool {
 // Whether a reader who puts the variant between the margins gets what the copy really says.
 spec fn is_true_of(variant: Variant, reading: Reading, printed: [Token], margins: Margins) -> Bool {
   if margins.before + margins.after > printed.size { return false }
-  :reads(wording) = reading else return variant is :lost
+  :reads(wording) = reading else return variant is :absent(why) and reading == :absent(why)
   before = printed[..margins.before]
   after = printed[printed.size - margins.after..]
   match variant {
-    :lost => false
+    :absent(_) => false
     :omits => wording.value == before + after
     :reads(words) => wording.value == before + words + after
   }
@@ -39,9 +39,9 @@ spec fn shares(wording: [Token], printed: [Token], margins: Margins) -> Bool {
 // Returns none if every surviving copy agrees with the printed words.
 pub fn compare(readings: [Reading], printed: [Token]) -> Difference? {
   claim (result is none)
-    == every reading in readings { reading is :lost or agrees(reading, printed) }
+    == every reading in readings { reading is :absent(_) or agrees(reading, printed) }
 
-  // Silence means agreement, so every other copy is listed, and that includes the lost ones.
+  // Silence means agreement, so every other copy is listed, and that includes the absent ones.
   claim if result is some(found) {
     every manuscript, reading in readings {
       agrees(reading, printed) != any entry in found.entries { entry.manuscripts.has(manuscript) }
@@ -58,7 +58,7 @@ pub fn compare(readings: [Reading], printed: [Token]) -> Difference? {
     }
   }
 
-  if readings.all(reading => reading is :lost or has_wording(reading, printed)) { return none }
+  if readings.all(reading => reading is :absent(_) or has_wording(reading, printed)) { return none }
   margins = widen_to_words(readings, printed, common_margins(readings, printed))
   Difference { margins, entries: group(readings, printed, margins) }
 }
@@ -135,9 +135,13 @@ fn widen_to_words(readings: [Reading], printed: [Token], margins: Margins) -> Ma
 }
 
 fn variant_of(reading: Reading, margins: Margins) -> Variant {
-  :reads(wording) = reading else return :lost
-  disputed = margins.inside(wording.value)
-  if disputed.is_empty() { :omits } else { :reads(copy disputed) }
+  match reading {
+    :absent(why) => :absent(why)
+    :reads(wording) => {
+      disputed = margins.inside(wording.value)
+      if disputed.is_empty() { :omits } else { :reads(copy disputed) }
+    }
+  }
 }
 
 fn group(readings: [Reading], printed: [Token], margins: Margins) -> List<Entry> {

@@ -1,7 +1,7 @@
 // Compares the copies with the first. A ? is one that's lost.
 fn compared(wordings: [Str]) -> Difference? {
   readings = wordings.map(wording => if wording == "?" {
-    Reading.lost
+    Reading.absent(:lost)
   } else {
     Reading.reads(Frozen.of(tokens.split(wording)))
   })
@@ -19,7 +19,7 @@ test "copies that say the same are listed together, and lost ones apart from tho
   expect compared(["red", "old", "", "?", "red", "old"])?.entries == [
     Entry { variant: :reads(tokens.split("old")), manuscripts: [1, 5] },
     Entry { variant: :omits, manuscripts: [2] },
-    Entry { variant: :lost, manuscripts: [3] },
+    Entry { variant: :absent(:lost), manuscripts: [3] },
   ]
 }
 

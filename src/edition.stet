@@ -32,10 +32,10 @@ spec fn is_faithful(line: Line, segment: Segment, readings: [Reading], base: Siz
   if not (segment.from <= segment.to <= line.tokens.size) { return false }
   printed = line.tokens[segment.from..segment.to]
   source = segment.source
-    else return printed == [tokens.gap] and every reading in readings { reading is :lost }
+    else return printed == [tokens.gap] and every reading in readings { reading is :absent(:lost) }
 
-  is_first_survivor = every earlier in 0..source { readings.get(earlier) is some(:lost) }
-  (source == base or (readings.get(base) is some(:lost) and is_first_survivor))
+  is_first_survivor = every earlier in 0..source { readings.get(earlier) is some(:absent(_)) }
+  (source == base or (readings.get(base) is some(:absent(_)) and is_first_survivor))
     and readings.get(source) is some(:reads(wording))
     and wording.value == printed
 }
@@ -70,7 +70,11 @@ fn lay_out(passages: [Passage], base: Size) -> Line {
 }
 
 fn choose_source(readings: [Reading], base: Size) -> Size? {
-  if readings[base] is :lost { readings.find_where(reading => reading is not :lost) } else { base }
+  if readings[base] is :reads(_) {
+    base
+  } else {
+    readings.find_where(reading => reading is :reads(_))
+  }
 }
 
 // Returns the copy that a segment's words were borrowed from, if they aren't the base's.

@@ -192,7 +192,7 @@ fn Parser.end_common_passage(edit self) {
 fn Parser.add_common_passage(edit self) {
   wording = Frozen.of(replace(edit @common, []))
   readings = @collation.letters()
-    .map(letter => if @lost.has(letter) { Reading.lost } else { Reading.reads(wording) })
+    .map(letter => if @lost.has(letter) { Reading.absent(:lost) } else { Reading.reads(wording) })
   @add_passage(readings)
 }
 
@@ -201,7 +201,7 @@ fn Parser.add_passage(edit self, take readings: List<Reading>) {
 
   // A passage shows a copy as lost just where the editor has marked it so.
   proved require every at, manuscript in @collation.manuscripts {
-    (readings[at] is :lost) == @lost.has(manuscript.letter)
+    (readings[at] is :absent(:lost)) == @lost.has(manuscript.letter)
   }
 
   @passages.push(Passage { readings })

@@ -1,14 +1,16 @@
 // Decides which notes an edition has.
-part disagreements, losses, sites
+part absences, disagreements, sites
 
-import ./collation { Collation, Passage, Reading, passages_of }
+import ./collation { Absence, Collation, Passage, Reading, passages_of }
 import ./differences { Entry, Variant }
 import ./edition { Edition }
 import ./locator { Locator, Span }
 import ./tokens { Token }
 
-// A loss has a lender if the base is among the lost, and another copy's words are printed.
-pub type Remark = disagreement(List<Entry>) | loss(manuscripts: List<Size>, lender: Size?)
+// An absence has a lender if the base is among the absent, and another copy's words are printed.
+pub type Remark =
+  | disagreement(List<Entry>)
+  | absence(why: Absence, manuscripts: List<Size>, lender: Size?)
 
 // Some neighboring passages. `from` and `to` count those of the whole text.
 pub data Run { from: Size, to: Size }
@@ -43,11 +45,11 @@ spec fn Note.is_true_of(self, site: Site, base: Size, text: [Token]) -> Bool {
           }
         }
     }
-    :loss(manuscripts, lender) => {
+    :absence(why, manuscripts, lender) => {
       is_borrowed = manuscripts.has(base) and @span.from < @span.to
       @span.from <= site.span.from
         and site.span.to <= @span.to
-        and every manuscript in manuscripts { site.is_lost(manuscript) }
+        and every manuscript in manuscripts { site.lacks(manuscript, why) }
         and lender == if is_borrowed { site.lender } else { none }
     }
   }
@@ -69,8 +71,8 @@ pub fn gather(collated: Collation, made: Edition, located: Locator) -> List<Note
   // Silence means agreement, so a copy that differs or is lost is always named.
   claim every at, passage in passages {
     every manuscript in 0..collated.manuscripts.size {
-      if passage.is_lost(manuscript) {
-        any note in result { note.run.has(at) and note.says_lost(manuscript) }
+      if passage.lacks(manuscript, :lost) {
+        any note in result { note.run.has(at) and note.says_absent(manuscript, :lost) }
       }
     }
   }
@@ -91,10 +93,10 @@ pub fn gather(collated: Collation, made: Edition, located: Locator) -> List<Note
   }
 
   sites = list_sites(collated, made, located)
-  on_losses = losses(sites, collated.manuscripts.size, made.base)
+  on_losses = absences(sites, collated.manuscripts.size, made.base, :lost)
   on_disagreements = disagreements(sites)
   prove every note in on_losses { note.is_true(sites, made.base, located) } by {
-    loss_is_true(note, sites, made.base, located)
+    absence_is_true(note, sites, made.base, located)
   }
 
   prove every note in on_disagreements { note.is_true(sites, made.base, located) } by {

@@ -2,7 +2,7 @@
 part of collation
 
 spec fn ends_lost(passages: [Passage], manuscript: Int) -> Bool {
-  passages.last() is some(last) and last.readings.get(manuscript) is some(:lost)
+  passages.last() is some(last) and last.readings.get(manuscript) is some(:absent(:lost))
 }
 
 // A copy's words in these passages, with a gap wherever a loss begins.
@@ -83,10 +83,10 @@ fn Line.wording(self, manuscript: Size, edit is_in_gap: Bool) -> List<Token> {
     reading = passage.readings[manuscript]
     match reading {
       :reads(words) => wording.extend(words.value)
-      :lost => if not is_in_gap { wording.push(tokens.gap) }
+      :absent(:lost) => if not is_in_gap { wording.push(tokens.gap) }
     }
 
-    is_in_gap = reading is :lost
+    is_in_gap = reading is :absent(:lost)
   }
 
   wording

@@ -68,13 +68,13 @@ fn list_of_notes(collated: Collation, made: Edition) -> Text {
 fn remark_text(note: Note, letters: [Char]) -> Text {
   match note.remark {
     :disagreement(entries) => entries
-      .sorted_by(entry => entry.variant is :lost)
+      .sorted_by(entry => entry.variant is :absent(:lost))
       .map(
         entry => "{variant_text(entry.variant, note.span.is_point())} {names(entry.manuscripts, letters)}"
       )
       .join("; ")
-    :loss(manuscripts, none) => "lac. {names(manuscripts, letters)}"
-    :loss(manuscripts, some(lender)) =>
+    :absence(:lost, manuscripts, none) => "lac. {names(manuscripts, letters)}"
+    :absence(:lost, manuscripts, some(lender)) =>
       "lac. {names(manuscripts, letters)} (text from {letters[lender]})"
   }
 }
@@ -85,7 +85,7 @@ fn names(manuscripts: [Size], letters: [Char]) -> Text {
 
 fn variant_text(variant: Variant, is_addition: Bool) -> Text {
   match variant {
-    :lost => "lac."
+    :absent(:lost) => "lac."
     :omits => "om."
     :reads(words) => if is_addition { "add. {cited(words)}" } else { cited(words) }
   }

@@ -6,7 +6,13 @@ data Site { span: Span, readings: [Reading], lender: Size?, dispute: Dispute? }
 
 data Dispute { span: Span, entries: List<Entry> }
 
-spec fn Site.is_lost(self, manuscript: Int) -> Bool { @readings.get(manuscript) is some(:lost) }
+spec fn Site.is_absent(self, manuscript: Int) -> Bool {
+  @readings.get(manuscript) is some(:absent(_))
+}
+
+spec fn Site.lacks(self, manuscript: Int, why: Absence) -> Bool {
+  @readings.get(manuscript) is some(:absent(actual)) and actual == why
+}
 
 // The tokens in dispute, or the whole passage if there's no dispute.
 spec fn Site.disputed(self) -> Span { @dispute?.span else @span }
@@ -19,7 +25,7 @@ spec fn Site.agrees(self, manuscript: Int, text: [Token]) -> Bool {
 }
 
 spec fn Site.differs(self, manuscript: Int, text: [Token]) -> Bool {
-  not (@is_lost(manuscript) or @agrees(manuscript, text))
+  not (@is_absent(manuscript) or @agrees(manuscript, text))
 }
 
 // Whether a reader gets the copy's own passage by putting the variant in place of as much of the
@@ -35,9 +41,9 @@ spec fn Site.is_restored_by(
   to = min(span.to, @span.to)
   if from > to or @span.to > text.size { return false }
   reading = @readings.get(manuscript) else return false
-  :reads(wording) = reading else return variant is :lost
+  :reads(wording) = reading else return variant is :absent(why) and @lacks(manuscript, why)
   match variant {
-    :lost => false
+    :absent(_) => false
     :omits => wording.value == text[@span.from..from] + text[to..@span.to]
     :reads(words) => wording.value == text[@span.from..from] + words + text[to..@span.to]
   }
@@ -51,7 +57,7 @@ spec fn names(entries: [Entry], manuscript: Int) -> Bool {
 
 spec fn Site.has_true_dispute(self, text: [Token]) -> Bool {
   dispute = @dispute else return every manuscript in 0..@readings.size {
-    @is_lost(manuscript) or @agrees(manuscript, text)
+    @is_absent(manuscript) or @agrees(manuscript, text)
   }
 
   @span.from <= dispute.span.from
@@ -68,8 +74,8 @@ spec fn Site.has_true_dispute(self, text: [Token]) -> Bool {
 }
 
 spec fn Site.has_true_lender(self, base: Size, text: [Token]) -> Bool {
-  if @lender is some(lender) { return @is_lost(base) and @agrees(lender, text) }
-  @agrees(base, text) or every reading in @readings { reading is :lost }
+  if @lender is some(lender) { return @is_absent(base) and @agrees(lender, text) }
+  @agrees(base, text) or every reading in @readings { reading is :absent(_) }
 }
 
 spec fn Site.is_true(self, base: Size, located: Locator) -> Bool {
