@@ -1,9 +1,9 @@
 // A cluster is a place together with whatever touches its braces, as in `“Cambalu{A: c | B: k},`.
 // Reading it as a whole gives each copy whole words.
-import ./collation { Reading }
+import ./collation { Absence, Reading }
 import ./tokens { Token }
 
-// A place has each manuscript's wording, or none for one that's lost.
+// A place has each manuscript's wording, or none for one that's absent.
 pub type Piece = plain(Text) | place(List<Text?>)
 
 // Returns the cluster's text if it has no place, and so is the same for every survivor.
@@ -28,27 +28,30 @@ pub fn spells_gap(pieces: [Piece], manuscript_count: Size) -> Bool {
 }
 
 // Returns each manuscript's reading.
-pub fn read(pieces: [Piece], manuscript_count: Size) -> List<Reading> {
-  claim result.size == manuscript_count
-  claim every manuscript, reading in result {
-    (reading is :absent(_)) == is_lost(pieces, manuscript)
+pub fn read(pieces: [Piece], absences: [Absence?]) -> List<Reading> {
+  proved require every manuscript, absence in absences {
+    (absence is not none) == is_absent(pieces, manuscript)
   }
 
-  texts = List.filled_by(manuscript_count, manuscript => text_of(pieces, manuscript))
-  texts.map(own => {
-    text = own else return Reading.absent(:lost)
+  claim result.size == absences.size
+  claim every manuscript, reading in result { reading.absence() == absences[manuscript] }
+
+  texts = List.filled_by(absences.size, manuscript => text_of(pieces, manuscript))
+  List.filled_by(absences.size, manuscript => {
+    if absences[manuscript] is some(why) { return Reading.absent(why) }
+    text = texts[manuscript] else panic("a copy that's present has a wording at each place")
     Reading.reads(Frozen.of(close_up(text, pieces, texts)))
   })
 }
 
-spec fn is_lost(pieces: [Piece], manuscript: Int) -> Bool {
+pub spec fn is_absent(pieces: [Piece], manuscript: Int) -> Bool {
   any piece in pieces {
     piece is :place(wordings) and 0 <= manuscript < wordings.size and wordings[manuscript] is none
   }
 }
 
 fn text_of(pieces: [Piece], manuscript: Size) -> Text? {
-  claim (result is none) == is_lost(pieces, manuscript)
+  claim (result is none) == is_absent(pieces, manuscript)
 
   var whole = ""
   for piece in pieces {

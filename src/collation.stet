@@ -5,11 +5,16 @@ import ./tokens { Token, ink, ink_of }
 
 pub data Manuscript { letter: Char, description: Text }
 
-// Why a copy has no say in a passage.
-pub type Absence = | lost
+// Why a copy has no say in a passage: its pages are lost, or they're whole but it omits the
+// stretch.
+pub type Absence = lost | skipped
 
 // A copy that omits a place's words reads no tokens there, which isn't the same as being absent.
 pub type Reading = absent(Absence) | reads(Frozen<List<Token>>)
+
+pub fn Reading.absence(self) -> Absence? {
+  if self is :absent(why) { why } else { none }
+}
 
 // The readings are in the order of the manuscripts' declarations.
 pub data Passage { readings: List<Reading> }

@@ -1,9 +1,16 @@
 // Decides which of a place's readings each copy has.
 
-// What stands before a reading's colon: some copies' letters, or * for all the other survivors.
+// What stands before a reading's colon: some copies' letters, or * for all the others that are
+// present.
 pub type Label = named(List<Char>) | others
 
-pub type Mistake = no_reading(Char) | two_readings(Char) | reading_while_lost(Char) | unused_reading
+pub type Mistake =
+  | no_reading(Char)
+  | two_readings(Char)
+  | reading_while_lost(Char)
+  | reading_while_omitting(Char)
+  | unused_reading
+  | others_are_omitting
 
 pub fn Mistake.message(self) -> Text {
   match self {
@@ -12,7 +19,9 @@ pub fn Mistake.message(self) -> Text {
     :two_readings(letter) => "{letter} has more than one reading here"
     :reading_while_lost(letter) =>
       "{letter} is lost here, so it can neither have words nor omit them"
+    :reading_while_omitting(letter) => "{letter} omits this whole stretch, so a place can't name it"
     :unused_reading => "no surviving copy is left to have the * reading"
+    :others_are_omitting => "no copy that has this stretch is left to have the * reading"
   }
 }
 
@@ -20,7 +29,7 @@ spec fn is_named(labels: [Label], letter: Char) -> Bool {
   any label in labels { label is :named(letters) and letters.has(letter) }
 }
 
-// Whether the editor gave the reading at this position to the copy, supposing that it survives.
+// Whether the editor gave the reading at this position to the copy, supposing it's present.
 spec fn gives(labels: [Label], at: Int, letter: Char) -> Bool {
   label = labels.get(at) else return false
   match label {
@@ -34,15 +43,19 @@ spec fn gives_only(labels: [Label], at: Int, letter: Char) -> Bool {
     and every other in 0..labels.size { other == at or not gives(labels, other, letter) }
 }
 
-spec fn is_accounted_for(labels: [Label], letter: Char, is_lost: Bool) -> Bool {
-  if is_lost { return not is_named(labels, letter) }
+spec fn is_accounted_for(labels: [Label], letter: Char, is_absent: Bool) -> Bool {
+  if is_absent { return not is_named(labels, letter) }
   any at in 0..labels.size { gives_only(labels, at, letter) }
 }
 
-spec fn is_well_marked(labels: [Label], letters: [Char], lost: [Char]) -> Bool {
-  every letter in letters { is_accounted_for(labels, letter, lost.has(letter)) }
+spec fn is_well_marked(labels: [Label], letters: [Char], lost: [Char], omitting: [Char]) -> Bool {
+  every letter in letters {
+    is_accounted_for(labels, letter, lost.has(letter) or omitting.has(letter))
+  }
     and every at in 0..labels.size {
-      any letter in letters { not lost.has(letter) and gives(labels, at, letter) }
+      any letter in letters {
+        not lost.has(letter) and not omitting.has(letter) and gives(labels, at, letter)
+      }
     }
 }
 
@@ -69,17 +82,20 @@ fn find_reading(labels: [Label], letter: Char) -> Size {
   found else fail Mistake.no_reading(letter)
 }
 
-// Returns the position of each copy's reading among the labels, or none for a copy that's lost.
-pub fn assign(labels: [Label], letters: [Char], lost: [Char]) -> List<Size?> {
-  claim succeeds == is_well_marked(labels, letters, lost)
+// Returns the position of each copy's reading among the labels, or none for a copy that's lost or
+// is omitting the stretch.
+pub fn assign(labels: [Label], letters: [Char], lost: [Char], omitting: [Char]) -> List<Size?> {
+  claim succeeds == is_well_marked(labels, letters, lost, omitting)
   claim if succeeds { result.size == letters.size }
 
-  // A lost copy has no reading, not even by *.
+  // A lost or omitting copy has no reading, not even by *.
   claim if succeeds {
-    every i, letter in letters { (result[i] is none) == lost.has(letter) }
+    every i, letter in letters {
+      (result[i] is none) == (lost.has(letter) or omitting.has(letter))
+    }
   }
 
-  // A surviving copy has the one reading that the editor gave it.
+  // Any other copy has the one reading that the editor gave it.
   claim if succeeds {
     every i, letter in letters {
       if result[i] is some(at) { gives_only(labels, at, letter) }
@@ -93,17 +109,20 @@ pub fn assign(labels: [Label], letters: [Char], lost: [Char]) -> List<Size?> {
 
   var positions = List<Size?>()
   for letter in letters {
-    if not lost.has(letter) {
+    if not lost.has(letter) and not omitting.has(letter) {
       positions.push(find_reading(labels, letter))
     } else if labels.any(label => label.names(letter)) {
-      fail Mistake.reading_while_lost(letter)
+      if lost.has(letter) { fail Mistake.reading_while_lost(letter) }
+      fail Mistake.reading_while_omitting(letter)
     } else {
       positions.push(none)
     }
   }
 
   for at in 0..labels.size {
-    if not positions.has(at) { fail Mistake.unused_reading }
+    if not positions.has(at) {
+      fail if omitting.is_empty() { Mistake.unused_reading } else { Mistake.others_are_omitting }
+    }
   }
 
   positions

@@ -1,8 +1,8 @@
 // Assigns labels such as "AB|*" among the copies A, B and C.
-fn assigned(typed: Str, lost: Str = "") -> List<Size?> {
+fn assigned(typed: Str, lost: Str = "", omitting: Str = "") -> List<Size?> {
   labels = typed.split('|')
     .map(label => if label == "*" { Label.others } else { Label.named(label.char_list()) })
-  assign(labels, ['A', 'B', 'C'], lost.char_list())
+  assign(labels, ['A', 'B', 'C'], lost.char_list(), omitting.char_list())
 }
 
 test "a copy has the reading that names it, or else the one marked *" {
@@ -15,6 +15,13 @@ test "a lost copy has no reading" {
   expect assigned("*|B", lost: "C") == [0, 1, none]
   expect assigned("A|B", lost: "C") == [0, 1, none]
   expect assigned("AC|B", lost: "C") fails :reading_while_lost('C')
+}
+
+test "an omitting copy has no reading, and one that's also lost is only lost" {
+  expect assigned("*|B", omitting: "C") == [0, 1, none]
+  expect assigned("AC|B", omitting: "C") fails :reading_while_omitting('C')
+  expect assigned("AB|*", omitting: "C") fails :others_are_omitting
+  expect assigned("AC|B", lost: "C", omitting: "C") fails :reading_while_lost('C')
 }
 
 test "a surviving copy needs exactly one reading" {

@@ -2,8 +2,9 @@
 import scan
 import unicode
 import ./clusters { Piece }
-import ./collation { Collation, Line, Manuscript, Passage, Reading, has_readings_for }
+import ./collation { Absence, Collation, Line, Manuscript, Passage, Reading, has_readings_for }
 import ./labels { Label }
+import ./stretches { Stretches }
 import ./tokens { Token }
 
 const blanks = ascii_set(" ")
@@ -12,16 +13,22 @@ const ends_plain_text = ascii_set(" \n\{}")
 const ends_text_in_place = ascii_set(" \n\{}|:")
 const keyword_letters = ascii_set_where(c => c is 'a'..='z')
 
-// The keywords of `{lost B}` and `{resumes B}`.
-type LossMark = lost | resumes
+// The keywords of `{lost B}` and the other marks, and what each begins or ends.
+table Mark | subject: Str {
+  lost     | "loss"
+  resumes  | "loss"
+  omits    | "stretch"
+  rejoins  | "stretch"
+}
 
 type Parser {
   scanner: scan.Scanner,
   collation: Collation = Collation(),
+  stretches: Stretches = Stretches(),
   lost: List<Char> = [],
   newly_lost: List<Char> = [],   // those whose loss no passage shows yet
   passages: List<Passage> = [],  // those of the current line
-  common: List<Token> = [],      // what all the survivors read since the last passage
+  common: List<Token> = [],      // what the copies that are present read since the last passage
 }
   claim has_readings_for(@passages, @collation.manuscripts.size)
 
@@ -50,6 +57,7 @@ pub fn parse(text: Str) -> Collation {
   }
 
   parser.expect_copies()
+  parser.refuse_unclosed_stretch()
   parser.record_final_loss()
   take parser.collation
 }
@@ -114,16 +122,24 @@ fn Parser.read_declaration(edit self) {
 
 fn Parser.read_line(edit self) -> List<Passage> {
   @expect_copies()
-  var touches_text = false
+  var touches_text = false, last_mark = Mark.lost
   while @scanner.peek() is some(next) and next != '\n' {
-    if @peek_loss_mark() is some(mark) {
-      @read_loss_mark(mark)
+    start = @scanner.offset()
+    if @peek_mark() is some(mark) {
+      @read_mark(mark) catch stretches.Mistake(mistake) {
+        fail @scanner.error_at(start, mistake.message())
+      }
+
+      last_mark = mark
     } else if touches_text {
-      fail @scanner.error("a loss can't split a word or its punctuation; mark it at a space")
+      fail @scanner.error(
+        "a {last_mark.subject} can't split a word or its punctuation; mark it at a space"
+      )
     } else if @is_all_lost() {
       fail @scanner.error("every copy is lost here, so none can have this text")
+    } else if @is_all_absent() {
+      fail @scanner.error("every copy is omitting or lost here, so none can have this text")
     } else {
-      start = @scanner.offset()
       pieces = @read_cluster()
       @refuse_gap(pieces, start)
       @add_cluster(pieces)
@@ -138,23 +154,23 @@ fn Parser.read_line(edit self) -> List<Passage> {
   replace(edit @passages, [])
 }
 
-// Whether a piece has a wording for each survivor, and none for a copy that's lost.
-spec fn fits(piece: Piece, manuscripts: [Manuscript], lost: [Char]) -> Bool {
+// Whether a piece has a wording for just the copies that are neither lost nor omitting.
+spec fn fits(piece: Piece, manuscripts: [Manuscript], lost: [Char], open: Stretches) -> Bool {
   :place(wordings) = piece else return true
   wordings.size == manuscripts.size and every at, manuscript in manuscripts {
-    (wordings[at] is none) == lost.has(manuscript.letter)
+    (wordings[at] is none) == (lost.has(manuscript.letter) or open.leave_out(manuscript.letter))
   }
 }
 
 fn Parser.read_cluster(edit self) -> List<Piece> {
   claim if succeeds {
-    every piece in result { fits(piece, @collation.manuscripts, @lost) }
+    every piece in result { fits(piece, @collation.manuscripts, @lost, @stretches) }
   }
 
   var pieces = List<Piece>()
   while @scanner.peek_byte() is some(next) and not whitespace.has(next) {
     match next {
-      '{' if @peek_loss_mark() is not none => break
+      '{' if @peek_mark() is not none => break
       '{' => pieces.push(:place(@read_place()))
       '}' => fail @scanner.error(`this } closes nothing; for a brace in the text, write \}`)
       else => pieces.push(:plain(@read_text(ends_plain_text)))
@@ -174,7 +190,7 @@ fn Parser.refuse_gap(self, pieces: [Piece], start: Size) {
 }
 
 fn Parser.add_cluster(edit self, pieces: [Piece]) {
-  proved require every piece in pieces { fits(piece, @collation.manuscripts, @lost) }
+  proved require every piece in pieces { fits(piece, @collation.manuscripts, @lost, @stretches) }
 
   if clusters.plain_text(pieces) is some(text) {
     @common.append(tokens.split(text))
@@ -182,7 +198,7 @@ fn Parser.add_cluster(edit self, pieces: [Piece]) {
   }
 
   @end_common_passage()
-  @add_passage(clusters.read(pieces, @collation.manuscripts.size))
+  @add_passage(clusters.read(pieces, @absences()))
 }
 
 fn Parser.end_common_passage(edit self) {
@@ -191,8 +207,8 @@ fn Parser.end_common_passage(edit self) {
 
 fn Parser.add_common_passage(edit self) {
   wording = Frozen.of(replace(edit @common, []))
-  readings = @collation.letters()
-    .map(letter => if @lost.has(letter) { Reading.absent(:lost) } else { Reading.reads(wording) })
+  readings = @absences()
+    .map(absence => if absence is some(why) { Reading.absent(why) } else { Reading.reads(wording) })
   @add_passage(readings)
 }
 
@@ -202,6 +218,12 @@ fn Parser.add_passage(edit self, take readings: List<Reading>) {
   // A passage shows a copy as lost just where the editor has marked it so.
   proved require every at, manuscript in @collation.manuscripts {
     (readings[at] is :absent(:lost)) == @lost.has(manuscript.letter)
+  }
+
+  // It shows a copy as omitting wherever a stretch says so, except where that copy is lost.
+  proved require every at, manuscript in @collation.manuscripts {
+    (readings[at] is :absent(:skipped))
+      == (@stretches.leave_out(manuscript.letter) and not @lost.has(manuscript.letter))
   }
 
   @passages.push(Passage { readings })
@@ -221,7 +243,8 @@ fn Parser.read_text(edit self, ends: AsciiSet) -> Text {
   text
 }
 
-// Reads `{A: one | B C: another}`, and returns each manuscript's wording, or none if it's lost.
+// Reads `{A: one | B C: another}`, and returns each manuscript's wording, or none if it's
+// absent.
 fn Parser.read_place(edit self) -> List<Text?> {
   start = @scanner.offset()
   _ = @scanner.eat("\{")
@@ -233,7 +256,9 @@ fn Parser.read_place(edit self) -> List<Text?> {
   }
 
   _ = @scanner.eat("}")
-  positions = labels.assign(place_labels, @collation.letters(), @lost) catch mistake {
+  letters = @collation.letters()
+  omitting = letters.filter(letter => @stretches.leave_out(letter))
+  positions = labels.assign(place_labels, letters, @lost, omitting) catch mistake {
     fail @scanner.error_at(start, mistake.message())
   }
 
@@ -261,8 +286,7 @@ fn Parser.read_label(edit self) -> Label {
   }
 
   // Without this look ahead, the words of a reading with no label would be taken for letters.
-  if ahead.eat_chars_while(c => unicode.is_letter(c) or separates_letters(c)).is_empty()
-      or not ahead.eat(":") {
+  if ahead.eat_chars_while(is_in_label).is_empty() or not ahead.eat(":") {
     fail @scanner.error("a reading begins with its copies and a colon, as in \"A B:\" or \"*:\"")
   }
 
@@ -272,6 +296,8 @@ fn Parser.read_label(edit self) -> Label {
 }
 
 fn separates_letters(c: Char) -> Bool { c is ' ' | ',' }
+
+fn is_in_label(c: Char) -> Bool { unicode.is_letter(c) or separates_letters(c) }
 
 // Reads the letters of one or more copies, written as "AB", "A B" or "A, B".
 fn Parser.read_letters(edit self) -> List<Char> {
@@ -335,13 +361,31 @@ fn Parser.refuse_label(self, reading_start: Size) {
 
 fn Parser.is_all_lost(self) -> Bool { @lost.size == @collation.manuscripts.size }
 
-fn Parser.peek_loss_mark(self) -> LossMark? {
-  var ahead = copy @scanner
-  if not ahead.eat("\{") { return none }
-  LossMark.from_name(ahead.eat_word(keyword_letters))
+fn Parser.absence_of(self, letter: Char) -> Absence? {
+  if @lost.has(letter) { :lost } else if @stretches.leave_out(letter) { :skipped } else { none }
 }
 
-fn Parser.read_loss_mark(edit self, mark: LossMark) {
+fn Parser.absences(self) -> List<Absence?> {
+  @collation.manuscripts.map(manuscript => @absence_of(manuscript.letter))
+}
+
+fn Parser.is_all_absent(self) -> Bool {
+  @collation.manuscripts.all(manuscript => @absence_of(manuscript.letter) is not none)
+}
+
+fn Parser.peek_mark(self) -> Mark? {
+  var ahead = copy @scanner
+  if not ahead.eat("\{") { return none }
+  mark = try Mark.from_name(ahead.eat_word(keyword_letters))
+  if mark is :lost | :resumes { return mark }
+
+  // Copies may be named by small letters, so `{omits: …}` is a place.
+  _ = ahead.eat_chars_while(is_in_label)
+  if ahead.eat(":") { none } else { mark }
+}
+
+fn Parser.read_mark(edit self, mark: Mark) {
+  mark_start = @scanner.offset()
   @scanner.expect_token("\{")
   @scanner.expect_token(mark.name)
   @scanner.skip_while(blanks)
@@ -349,26 +393,35 @@ fn Parser.read_loss_mark(edit self, mark: LossMark) {
   letters = @read_letters()
   if not @scanner.eat("}") { fail @scanner.error("expected } after the copies' letters") }
   @end_common_passage()
-  for letter in letters {
-    match mark {
-      :lost => {
-        if @lost.has(letter) { fail @scanner.error_at(start, "{letter} is already lost") }
-        @lost.push(letter)
-        @newly_lost.push(letter)
-      }
-      :resumes => {
-        if not @lost.has(letter) { fail @scanner.error_at(start, "{letter} isn't lost") }
-
-        // The missing pages may have held words that no other copy has, so they get a passage.
-        if @newly_lost.has(letter) or @is_all_lost() {
-          @add_common_passage()
-          @newly_lost.clear()
-        }
-
-        @lost.retain(other => other != letter)
-      }
-    }
+  match mark {
+    :lost => for letter in letters { @lose(letter, start) }
+    :resumes => for letter in letters { @resume(letter, start) }
+    :omits => for letter in letters { @stretches.omit(letter, mark_start) }
+    :rejoins => for letter in letters { @stretches.rejoin(letter) }
   }
+}
+
+fn Parser.lose(edit self, letter: Char, start: Size) {
+  if @lost.has(letter) { fail @scanner.error_at(start, "{letter} is already lost") }
+  @lost.push(letter)
+  @newly_lost.push(letter)
+}
+
+fn Parser.resume(edit self, letter: Char, start: Size) {
+  if not @lost.has(letter) { fail @scanner.error_at(start, "{letter} isn't lost") }
+
+  // The missing pages may have held words that no other copy has, so they get a passage.
+  if @newly_lost.has(letter) or @is_all_lost() {
+    @add_common_passage()
+    @newly_lost.clear()
+  }
+
+  @lost.retain(other => other != letter)
+}
+
+fn Parser.refuse_unclosed_stretch(self) {
+  (start, mistake) = @stretches.first_unclosed() else return
+  fail @scanner.error_at(start, mistake.message())
 }
 
 // A copy that breaks off after the last word still ends in a gap.

@@ -190,3 +190,51 @@ test "an editor may mark a gap of her own in another way" {
   body = each("⟨* * *⟩", "⟨…⟩", "***")
   expect recovered(body) == [body, body, body]
 }
+
+test "a copy that omits a stretch has nothing there: no common text, * reading or gap" {
+  expect recovered(`one {omits B} two {*: three | C: tree} {rejoins B} four`)
+    == ["one two three four", "one four", "one two tree four"]
+  expect recovered(`{omits B, C}one {rejoins B}two{rejoins C}`) == ["one two", "two", ""]
+}
+
+test "a copy that omits a stretch has its lines and paragraphs as for any omission" {
+  expect recovered("one\n\{omits B}\ntwo\n\nthree\n\{rejoins B}\nfour")[1] == "one\n\nfour"
+  expect recovered("one \{omits B} two\nthree \{rejoins B} four")[1] == "one\nfour"
+  expect parse(header + "one\n\{omits B}\ntwo\n\{rejoins B} \{lost C}\nthree").lines.size == 3
+}
+
+test "a copy that's lost in a stretch is only lost, and omits the rest if it resumes" {
+  expect recovered(`a {omits B} b {lost B} c {resumes B} d {rejoins B} e`)[1] == "a ⟨***⟩ e"
+  expect recovered(`a {lost B} b {omits B} c {rejoins B} d {resumes B} e`)[1] == "a ⟨***⟩ e"
+  expect recovered(`a {omits B} b {lost AC}{resumes AC} c {rejoins B} d`)
+    == ["a b ⟨***⟩ c d", "a d", "a b ⟨***⟩ c d"]
+}
+
+test "mistakes in marking a stretch" {
+  expect mistake_in(header + `{omits B} x {omits C B}`) == "4:13: B's last \{omits} is still open"
+  expect mistake_in(header + `{omits B} x {rejoins BC}`) == `4:13: there's no {omits C} to close`
+  expect mistake_in(header + "x \{omits B C}\n\{omits A} \{rejoins B} y")
+    == `4:3: this stretch is never closed by {rejoins C}`
+  expect mistake_in(header + each(`Jeru{omits B}salem`, `Acre{omits B},`))
+    == "4:14: a stretch can't split a word or its punctuation; mark it at a space"
+  expect mistake_in(header + `{*: x {omits B} y}`)
+    == `4:1: this place has to be closed before the next {`
+  expect mistake_in(header + `{omits}`) == "4:7: expected a copy's letter"
+  expect mistake_in(header + `{omits D}`) == "4:8: there's no copy D"
+}
+
+test "mistakes inside a stretch" {
+  expect mistake_in(header + `{omits B} {*: x | B:` + each("}", " y}"))
+    == "4:11: B omits this whole stretch, so a place can't name it"
+  expect mistake_in(header + `{omits B} {AC: x | *: y}`)
+    == "4:11: no copy that has this stretch is left to have the * reading"
+  expect mistake_in(
+    header + each(`{omits A B C}       `, `{omits AB} {lost C} `) + each("x", `{*:}`)
+  ) == "4:21: every copy is omitting or lost here, so none can have this text"
+}
+
+test "copies' letters that spell a stretch's mark are still a label" {
+  label = each("omits", "rejoins", "omits B")
+  copies = "Bomitsrejn".char_list().map(letter => "@copy {letter}\n").join("")
+  expect parse(copies + "\{{label}: x | *: y}").recover(1) == "x\n"
+}

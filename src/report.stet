@@ -73,6 +73,7 @@ fn remark_text(note: Note, letters: [Char]) -> Text {
         entry => "{variant_text(entry.variant, note.span.is_point())} {names(entry.manuscripts, letters)}"
       )
       .join("; ")
+    :absence(:skipped, manuscripts, _) => "om. {names(manuscripts, letters)}"
     :absence(:lost, manuscripts, none) => "lac. {names(manuscripts, letters)}"
     :absence(:lost, manuscripts, some(lender)) =>
       "lac. {names(manuscripts, letters)} (text from {letters[lender]})"
@@ -86,7 +87,7 @@ fn names(manuscripts: [Size], letters: [Char]) -> Text {
 fn variant_text(variant: Variant, is_addition: Bool) -> Text {
   match variant {
     :absent(:lost) => "lac."
-    :omits => "om."
+    :omits | :absent(:skipped) => "om."
     :reads(words) => if is_addition { "add. {cited(words)}" } else { cited(words) }
   }
 }

@@ -1,0 +1,42 @@
+// Follows the marks that open and close stretches, to know which copies are omitting.
+
+pub type Mistake = already_omitting(Char) | nothing_to_rejoin(Char) | never_rejoins(Char)
+
+pub fn Mistake.message(self) -> Text {
+  match self {
+    :already_omitting(letter) => "{letter}'s last \{omits} is still open"
+    :nothing_to_rejoin(letter) => "there's no \{omits {letter}} to close"
+    :never_rejoins(letter) => "this stretch is never closed by \{rejoins {letter}}"
+  }
+}
+
+// Here and below, `start` is where the opening mark stands in the text.
+data Omission { letter: Char, start: Size }
+
+// Those that are open at some point in the text.
+pub type Stretches { omissions: List<Omission> = [] }
+
+pub fn Stretches.new() -> Stretches { Stretches {} }
+
+fn Stretches.has_omission(self, letter: Char) -> Bool {
+  @omissions.any(omission => omission.letter == letter)
+}
+
+// Whether any of them says that the copy omits.
+pub fn Stretches.leave_out(self, letter: Char) -> Bool { @has_omission(letter) }
+
+pub fn Stretches.omit(edit self, letter: Char, start: Size) {
+  if @has_omission(letter) { fail Mistake.already_omitting(letter) }
+  @omissions.push(Omission { letter, start })
+}
+
+pub fn Stretches.rejoin(edit self, letter: Char) {
+  if not @has_omission(letter) { fail Mistake.nothing_to_rejoin(letter) }
+  @omissions.retain(omission => omission.letter != letter)
+}
+
+// Returns where the earliest of them begins, and the mistake that it is if the text ends here.
+pub fn Stretches.first_unclosed(self) -> (Size, Mistake)? {
+  first = try @omissions.first()
+  (first.start, Mistake.never_rejoins(first.letter))
+}
