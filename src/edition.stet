@@ -1,9 +1,9 @@
-// The text of an edition: the base copy's words, and another's where the base is lost.
+// The text of an edition: the base copy's words, and another's where the base is absent.
 import ./collation { Collation, Passage, Reading }
 import ./tokens { Token }
 
 // Where a passage stands among its line's tokens, and whose words those are. Where every copy is
-// lost it has no source, and is a gap.
+// absent it has no source, and where they're all lost it's a gap.
 pub data Segment { from: Size, to: Size, source: Size? }
 
 // Has a segment for each passage of the collation's line.
@@ -31,11 +31,15 @@ pub spec fn Edition.is_of(self, collated: Collation) -> Bool {
 spec fn is_faithful(line: Line, segment: Segment, readings: [Reading], base: Size) -> Bool {
   if not (segment.from <= segment.to <= line.tokens.size) { return false }
   printed = line.tokens[segment.from..segment.to]
-  source = segment.source
-    else return printed == [tokens.gap] and every reading in readings { reading is :absent(:lost) }
+  if every reading in readings { reading is :absent(:lost) } {
+    return segment.source is none and printed == [tokens.gap]
+  }
 
-  is_first_survivor = every earlier in 0..source { readings.get(earlier) is some(:absent(_)) }
-  (source == base or (readings.get(base) is some(:absent(_)) and is_first_survivor))
+  source = segment.source
+    else return printed.is_empty() and every reading in readings { reading is :absent(_) }
+
+  is_first_present = every earlier in 0..source { readings.get(earlier) is some(:absent(_)) }
+  (source == base or (readings.get(base) is some(:absent(_)) and is_first_present))
     and readings.get(source) is some(:reads(wording))
     and wording.value == printed
 }
@@ -59,7 +63,7 @@ fn lay_out(passages: [Passage], base: Size) -> Line {
     source = choose_source(passage.readings, base)
     if source is some(manuscript) and passage.readings[manuscript] is :reads(wording) {
       line.tokens.extend(wording.value)
-    } else {
+    } else if passage.readings.all(reading => reading is :absent(:lost)) {
       line.tokens.push(tokens.gap)
     }
 

@@ -39,3 +39,20 @@ test "where every copy is lost, there's a gap" {
 test "a line that the base omits keeps its place" {
   expect editions("one\n\{*: two | B:}\nthree")[1] == "one\n\nthree"
 }
+
+test "where the base omits a stretch, its words are borrowed in the same brackets" {
+  expect editions("we \{omits A} came\nto \{B: Acre | C: Tyre} \{rejoins A} at last")[0]
+    == "we ⟨came⟩\n⟨to Acre⟩ at last"
+  expect editions(`we ⟨all⟩ {omits B} came {rejoins B}`)[1] == "we ⟨all⟩ ⟪came⟫"
+  expect editions(`one {omits B} *** {rejoins B}`)[1] == "one ⟪***⟫"
+}
+
+test "the lender is the first copy that's neither lost nor omitting" {
+  body = `to {omits A} {lost B} {C: Tyre} {resumes B} {B: now | C: then} {rejoins A}`
+  expect editions(body) == ["to ⟨Tyre now⟩", "to ⟨Tyre⟩ now", "to Tyre then"]
+}
+
+test "there's no gap where a copy only omits what the others have lost" {
+  expect editions(`we {omits A} {lost BC}{resumes BC} {rejoins A} left`)
+    == ["we left", "we left", "we left"]
+}
