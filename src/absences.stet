@@ -1,5 +1,16 @@
-// The notes on where each copy is absent.
+// The notes on where each copy is lost, or omits a stretch.
 part of notes
+
+// A loss has a note even where no copy has words, but a stretch doesn't.
+spec fn Site.is_owed_note(self, manuscript: Int, why: Absence) -> Bool {
+  @lacks(manuscript, why)
+    and (why is :lost
+      or any reading in @readings { reading is :reads(wording) and wording.value.size > 0 })
+}
+
+fn Site.has_text(self) -> Bool {
+  @readings.any(reading => reading is :reads(wording) and not wording.value.is_empty())
+}
 
 // Whether a copy is absent all through the run and, if it's the base, one lender stands in for it.
 spec fn is_absent_in(run: Run, sites: [Site], manuscript: Size, base: Size, why: Absence) -> Bool {
@@ -38,7 +49,7 @@ fn absences(sites: [Site], manuscript_count: Size, base: Size, why: Absence) -> 
   claim every note in result { is_true_absence(note, sites, base) }
   claim every manuscript in 0..manuscript_count {
     every at, site in sites {
-      if site.lacks(manuscript, why) {
+      if site.is_owed_note(manuscript, why) {
         any note in result { note.run.has(at) and note.says_absent(manuscript, why) }
       }
     }
@@ -82,7 +93,7 @@ fn group_absences(
 
   claim every manuscript in 0..manuscript_count {
     every at, site in sites {
-      if site.lacks(manuscript, why) { is_listed(result, manuscript, at) }
+      if site.is_owed_note(manuscript, why) { is_listed(result, manuscript, at) }
     }
   }
 
@@ -90,7 +101,7 @@ fn group_absences(
   for manuscript in 0..manuscript_count {
     invariant every done in 0..manuscript {
       every at, site in sites {
-        if site.lacks(done, why) { is_listed(absent_in, done, at) }
+        if site.is_owed_note(done, why) { is_listed(absent_in, done, at) }
       }
     }
 
@@ -118,19 +129,30 @@ fn group_absences(
 fn absent_runs(sites: [Site], manuscript: Size, base: Size, why: Absence) -> List<Run> {
   claim every run in result { is_absent_in(run, sites, manuscript, base, why) }
   claim every at, site in sites {
-    if site.lacks(manuscript, why) {
+    if site.is_owed_note(manuscript, why) {
       any run in result { run.has(at) }
     }
   }
 
-  var runs = List<Run>()
+  var runs = List<Run>(), is_unbroken = false
   for at, site in sites {
-    if site.readings[manuscript] != :absent(why) { continue }
-    if runs.last()?.to == at and (manuscript != base or site.lender == sites[at - 1].lender) {
+    if site.readings[manuscript] != :absent(why) {
+      is_unbroken = false
+      continue
+    }
+
+    if is_unbroken and manuscript == base and site.lender != sites[at - 1].lender {
+      is_unbroken = false
+    }
+
+    if why is :skipped and not site.has_text() { continue }
+    if is_unbroken {
       runs[runs.size - 1].to = at + 1
     } else {
       runs.push(Run { from: at, to: at + 1 })
     }
+
+    is_unbroken = true
   }
 
   runs

@@ -36,7 +36,7 @@ spec fn shares(wording: [Token], printed: [Token], margins: Margins) -> Bool {
     and wording[wording.size - margins.after..] == printed[printed.size - margins.after..]
 }
 
-// Returns none if every surviving copy agrees with the printed words.
+// Returns none if every copy that's present agrees with the printed words.
 pub fn compare(readings: [Reading], printed: [Token]) -> Difference? {
   claim (result is none)
     == every reading in readings { reading is :absent(_) or agrees(reading, printed) }
@@ -69,7 +69,7 @@ fn has_wording(reading: Reading, printed: [Token]) -> Bool {
 
 fn Margins.inside(self, wording: [Token]) -> [Token] { wording[@before..wording.size - @after] }
 
-// Finds the tokens with which all the survivors begin and end.
+// Finds the tokens with which all the copies that are present begin and end.
 fn common_margins(readings: [Reading], printed: [Token]) -> Margins {
   claim result.before + result.after <= printed.size
   claim every reading in readings {

@@ -62,3 +62,159 @@ test "a mistake in the command exits with 2" with scenarios {
     expect run_command("recover").exit_code == 2
   })
 }
+
+const desert = """
+  @copy F
+  @copy Z
+  @copy R
+  @copy V
+  @copy L
+
+  He rides \{*: seven | V: eight} days \{lost L} along a dull road.
+  \{omits V}
+  For three days he finds no water, and what there is
+  is \{*: bitter | Z: salt} and green, so that none can \{*: drink | Z: bear} it. \{resumes L}
+
+  One drop would purge him \{*: ten | R: twelve} times.
+  \{rejoins V}
+  On the fourth day he comes to a river.
+  """
+
+test "a stretch with variants and the end of a loss inside it" with scenarios {
+  expected = """
+    F  (base)
+    Z
+    R
+    V
+    L
+
+    1  He rides seven days along a dull road.
+    2  For three days he finds no water, and what there is
+    3  is bitter and green, so that none can drink it.
+
+    4  One drop would purge him ten times.
+    5  On the fourth day he comes to a river.
+
+    Notes
+    1    seven] eight V
+    1–3  along … it.] lac. L
+    2–4  For … times.] om. V (whole stretch)
+    3    bitter] salt Z; om. V; lac. L
+    3    drink] bear Z; om. V; lac. L
+    4    ten] twelve R; om. V
+
+    """
+  with_tool(() => {
+    expect run_command("edition F -", input: desert) == CommandResult { stdout: expected }
+  })
+}
+
+test "an edition whose base omits a stretch" with scenarios {
+  expected = """
+    F
+    Z
+    R
+    V  (base)
+    L
+
+    1  He rides eight days along a dull road.
+    2  ⟨For three days he finds no water, and what there is⟩
+    3  ⟨is bitter and green, so that none can drink it.⟩
+
+    4  ⟨One drop would purge him ten times.⟩
+    5  On the fourth day he comes to a river.
+
+    Notes
+    1    eight] seven FZRL
+    1–3  along … it.] lac. L
+    2–4  For … times.] om. V (whole stretch, text from F)
+    3    bitter] salt Z; om. V; lac. L
+    3    drink] bear Z; om. V; lac. L
+    4    ten] twelve R; om. V
+
+    """
+  with_tool(() => {
+    expect run_command("edition V -", input: desert) == CommandResult { stdout: expected }
+  })
+}
+
+test "a copy is recovered without the stretch that it omits" with scenarios {
+  expected = """
+    He rides eight days along a dull road.
+
+    On the fourth day he comes to a river.
+
+    """
+  with_tool(() => {
+    expect run_command("recover V -", input: desert) == CommandResult { stdout: expected }
+  })
+}
+
+test "a copy that's lost inside a stretch that it omits" with scenarios {
+  text = """
+    @copy A
+    @copy B
+    @copy C
+    We bought \{omits B} salt and \{lost B} fine \{*: silk | C: wool} \{resumes B} and then \{rejoins B} camels.
+    """
+  expected = """
+    A  (base)
+    B
+    C
+
+    1  We bought salt and fine silk and then camels.
+
+    Notes
+    1  salt and¹] om. B (whole stretch)
+    1  fine silk] lac. B
+    1  silk] wool C; lac. B
+    1  and² then] om. B (whole stretch)
+
+    """
+  with_tool(() => {
+    expect run_command("edition A -", input: text) == CommandResult { stdout: expected }
+  })
+}
+
+test "a lost base doesn't borrow from a copy that's omitting" with scenarios {
+  text = """
+    @copy A
+    @copy B
+    @copy C
+    @copy D
+    We sailed \{omits B} \{lost A} past \{*: two green | D: green} islands \{rejoins B} to Acre. \{resumes A} There we rested.
+    """
+  expected = """
+    A  (base)
+    B
+    C
+    D
+
+    1  We sailed ⟨past two green islands to Acre.⟩ There we rested.
+
+    Notes
+    1  past … islands] lac. A (text from C)
+    1  past … islands] om. B (whole stretch)
+    1  two] om. BD; lac. A
+    1  to Acre.] lac. A (text from B)
+
+    """
+  with_tool(() => {
+    expect run_command("edition A -", input: text) == CommandResult { stdout: expected }
+  })
+}
+
+test "a mistake in a stretch is reported at its place, or at its opening mark" with scenarios {
+  copies = "@copy A\n@copy B\n@copy C\n"
+  with_tool(() => {
+    write_file(
+      "named",
+      copies + "We sailed \{omits B}\nin \{A: May | B C: June}\n\{rejoins B} to Acre.\n",
+    )
+    expect run_command("edition A named")
+      == refusal(1, "named:5:4: B omits this whole stretch, so a place can't name it")
+    write_file("open", copies + "We sailed\n\{omits B} in May\nto Acre.\n")
+    expect run_command("recover A open")
+      == refusal(1, `open:5:1: this stretch is never closed by {rejoins B}`)
+  })
+}

@@ -60,7 +60,8 @@ spec fn Note.is_true(self, sites: [Site], base: Size, located: Locator) -> Bool 
     and every at in @run.from..@run.to { @is_true_of(sites[at], base, located.tokens) }
 }
 
-// Returns the notes in the order of the text, with a loss before the disagreements inside it.
+// Returns the notes in the order of the text. Of those that begin together, losses come first, then
+// stretches, then disagreements.
 pub fn gather(collated: Collation, made: Edition, located: Locator) -> List<Note> {
   proved require made.is_of(collated) and located.is_of(made)
   spec passages = list_sites(collated, made, located)
@@ -68,11 +69,19 @@ pub fn gather(collated: Collation, made: Edition, located: Locator) -> List<Note
   // No note says anything false. In particular, a lost copy is never said to omit.
   claim every note in result { note.is_true(passages, made.base, located) }
 
-  // Silence means agreement, so a copy that differs or is lost is always named.
+  // Silence means agreement, so a copy that differs, is lost or omits a stretch is always named.
   claim every at, passage in passages {
     every manuscript in 0..collated.manuscripts.size {
       if passage.lacks(manuscript, :lost) {
         any note in result { note.run.has(at) and note.says_absent(manuscript, :lost) }
+      }
+    }
+  }
+
+  claim every at, passage in passages {
+    every manuscript in 0..collated.manuscripts.size {
+      if passage.is_owed_note(manuscript, :skipped) {
+        any note in result { note.run.has(at) and note.says_absent(manuscript, :skipped) }
       }
     }
   }
@@ -94,8 +103,13 @@ pub fn gather(collated: Collation, made: Edition, located: Locator) -> List<Note
 
   sites = list_sites(collated, made, located)
   on_losses = absences(sites, collated.manuscripts.size, made.base, :lost)
+  on_stretches = absences(sites, collated.manuscripts.size, made.base, :skipped)
   on_disagreements = disagreements(sites)
   prove every note in on_losses { note.is_true(sites, made.base, located) } by {
+    absence_is_true(note, sites, made.base, located)
+  }
+
+  prove every note in on_stretches { note.is_true(sites, made.base, located) } by {
     absence_is_true(note, sites, made.base, located)
   }
 
@@ -103,7 +117,9 @@ pub fn gather(collated: Collation, made: Edition, located: Locator) -> List<Note
     disagreement_is_true(note, sites, made.base, located)
   }
 
-  notes = (on_losses + on_disagreements).sorted_by(note => (note.span.first_line, note.run.from))
+  notes = (on_losses + on_stretches + on_disagreements).sorted_by(
+    note => (note.span.first_line, note.run.from)
+  )
 
   // Each dispute still has its note after the sort.
   prove every at, site in sites {

@@ -67,17 +67,33 @@ fn list_of_notes(collated: Collation, made: Edition) -> Text {
 
 fn remark_text(note: Note, letters: [Char]) -> Text {
   match note.remark {
-    :disagreement(entries) => entries
-      .sorted_by(entry => entry.variant is :absent(:lost))
+    :disagreement(entries) => arranged(entries)
       .map(
         entry => "{variant_text(entry.variant, note.span.is_point())} {names(entry.manuscripts, letters)}"
       )
       .join("; ")
-    :absence(:skipped, manuscripts, _) => "om. {names(manuscripts, letters)}"
     :absence(:lost, manuscripts, none) => "lac. {names(manuscripts, letters)}"
     :absence(:lost, manuscripts, some(lender)) =>
       "lac. {names(manuscripts, letters)} (text from {letters[lender]})"
+    :absence(:skipped, manuscripts, none) => "om. {names(manuscripts, letters)} (whole stretch)"
+    :absence(:skipped, manuscripts, some(lender)) =>
+      "om. {names(manuscripts, letters)} (whole stretch, text from {letters[lender]})"
   }
+}
+
+// Lost copies come last. Copies that omit the whole stretch come just before them, and share their
+// "om." with any that omit only these words.
+fn arranged(entries: [Entry]) -> List<Entry> {
+  if not entries.any(entry => entry.variant is :absent(:skipped)) {
+    return entries.sorted_by(entry => entry.variant is :absent(:lost))
+  }
+
+  omitting = entries
+    .filter(entry => entry.variant is :omits | :absent(:skipped))
+    .flat_map(entry => entry.manuscripts)
+  entries.filter(entry => entry.variant is :reads(_))
+    + [Entry { variant: :omits, manuscripts: omitting.sorted() }]
+    + entries.filter(entry => entry.variant is :absent(:lost))
 }
 
 fn names(manuscripts: [Size], letters: [Char]) -> Text {

@@ -147,3 +147,63 @@ test "line numbers and notes are in columns, with one blank line between section
     "\n 9  to\n10  Acre\n\nNotes\n9–10  to Acre] lac. B\n10    Acre] Tyre C; lac. B\n"
   )
 }
+
+test "a stretch has one note, shared by the copies that omit just the same run" {
+  expect notes_on("we \{omits D B} came to\n\nAcre \{rejoins B D} at last")
+    == ["1–2 came … Acre] om. BD (whole stretch)"]
+  expect notes_on(`{omits B} one {rejoins B} {omits B} two {rejoins B}`)
+    == ["1 one two] om. B (whole stretch)"]
+  expect notes_on(`{omits B} one {omits C} two {rejoins B} three {rejoins C}`)
+    == ["1 one two] om. B (whole stretch)", "1 two three] om. C (whole stretch)"]
+}
+
+test "only the base's run is split where the lender changes" {
+  expect notes_on(`{omits A D} one {omits B} two {rejoins A B D}`) == [
+    "1 one] om. A (whole stretch, text from B)",
+    "1 one two] om. D (whole stretch)",
+    "1 two] om. AB (whole stretch, text from C)",
+  ]
+}
+
+test "a stretch has a note only if some copy has words in it" {
+  expect notes_on(`one {omits B} ` + each("", `{*:}`) + ` {rejoins B} two`, base: each(0, 1)) == []
+  expect notes_on(`one {omits B} {lost C}{resumes C} {rejoins B}`, base: each(0, 1))
+    == ["1 one ^] lac. C"]
+  expect notes_on(`one {omits B} {*: | C: two} {rejoins B}`, base: each(0, 1))
+    == ["1 one ^] om. B (whole stretch)", "1 one ^] add. two C; om. B"]
+}
+
+test "a loss with no text breaks only the lost copy's run" {
+  expect notes_on(`{omits B C} one {lost B}{resumes B} two {rejoins B C}`) == [
+    "1 one] om. B (whole stretch)",
+    "1 one two] om. C (whole stretch)",
+    "1 one ^] lac. B",
+    "1 two] om. B (whole stretch)",
+  ]
+  expect notes_on(`{omits B C} one {lost B}{resumes B} {rejoins B C}`)
+    == ["1 one] om. BC (whole stretch)", "1 one ^] lac. B"]
+}
+
+test "only the copies that have a stretch decide what a note in it quotes" {
+  expect notes_on(`{omits B} {A: sea | CD: sea} {*: the red city | C: the old city} {rejoins B}`)
+    == ["1 sea … city] om. B (whole stretch)", "1 red] old C; om. B"]
+}
+
+test "in a stretch, one om. comes after the other readings and before lac." {
+  expect notes_on(`{omits D} {A: red | B: | C: old} {rejoins D}`).last() == "1 red] old C; om. BD"
+  expect notes_on(`{lost B} {omits C} {A: red | D: old} {rejoins C}`).last()
+    == "1 red] old D; om. C; lac. B"
+  expect notes_on(`{A: red | B: | *: old}`) == ["1 red] om. B; old CD"]
+}
+
+test "an omission that runs on inside a stretch takes one note" {
+  expect notes_on(`{omits B} {*: one | C:} {*: two | C:} {rejoins B} {*: three | BC:}`)
+    == ["1 one two] om. B (whole stretch)", "1 one two] om. BC", "1 three] om. BC"]
+}
+
+test "of notes that begin together, losses come first, then stretches, then disagreements" {
+  expect notes_on(`{omits C} {omits B} {lost D} one {rejoins C} two {rejoins B}`)
+    == ["1 one two] lac. D", "1 one two] om. B (whole stretch)", "1 one] om. C (whole stretch)"]
+  expect notes_on(`{omits B} {lost D} {A: red | C: old} {rejoins B}`)
+    == ["1 red] lac. D", "1 red] om. B (whole stretch)", "1 red] old C; om. B; lac. D"]
+}
