@@ -204,6 +204,37 @@ test "a lost base doesn't borrow from a copy that's omitting" with scenarios {
   })
 }
 
+test "a stretch that only some copies have" with scenarios {
+  text = """
+    @copy F
+    @copy Z
+    @copy R
+    @copy V
+    We reached the city. \{only Z R} The walls of the \{*: city | R: town} are \{*: high | R: very high}.
+    \{omits Z} No army has taken them. \{rejoins Z} \{end only} Then we rested.
+    """
+  expected = """
+    F  (base)
+    Z
+    R
+    V
+
+    1  We reached the city. ⟨The walls of the city are high.⟩
+    2  ⟨No army has taken them.⟩ Then we rested.
+
+    Notes
+    1    The² … high.] om. F (whole stretch, text from Z)
+    1–2  The² … them.] om. V (whole stretch)
+    1    city²] town R; om. FV
+    1    are ^] add. very R; om. FV
+    2    No … them.] om. FZ (whole stretch, text from R)
+
+    """
+  with_tool(() => {
+    expect run_command("edition F -", input: text) == CommandResult { stdout: expected }
+  })
+}
+
 test "a mistake in a stretch is reported at its place, or at its opening mark" with scenarios {
   copies = "@copy A\n@copy B\n@copy C\n"
   with_tool(() => {

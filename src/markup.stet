@@ -19,6 +19,8 @@ table Mark | subject: Str {
   resumes  | "loss"
   omits    | "stretch"
   rejoins  | "stretch"
+  only     | "stretch"
+  end      | "stretch"
 }
 
 type Parser {
@@ -378,6 +380,7 @@ fn Parser.peek_mark(self) -> Mark? {
   if not ahead.eat("\{") { return none }
   mark = try Mark.from_name(ahead.eat_word(keyword_letters))
   if mark is :lost | :resumes { return mark }
+  if mark is :end and ahead.eat_word(keyword_letters) != "only" { return none }
 
   // Copies may be named by small letters, so `{omits: …}` is a place.
   _ = ahead.eat_chars_while(is_in_label)
@@ -388,16 +391,24 @@ fn Parser.read_mark(edit self, mark: Mark) {
   mark_start = @scanner.offset()
   @scanner.expect_token("\{")
   @scanner.expect_token(mark.name)
+  if mark is :end { @scanner.expect_token("only") }
   @scanner.skip_while(blanks)
   start = @scanner.offset()
-  letters = @read_letters()
-  if not @scanner.eat("}") { fail @scanner.error("expected } after the copies' letters") }
+  letters = if mark is :end { List<Char>() } else { @read_letters() }
+  if not @scanner.eat("}") {
+    fail @scanner.error(
+      "expected } after {if mark is :end { "end only" } else { "the copies' letters" }}"
+    )
+  }
+
   @end_common_passage()
   match mark {
     :lost => for letter in letters { @lose(letter, start) }
     :resumes => for letter in letters { @resume(letter, start) }
     :omits => for letter in letters { @stretches.omit(letter, mark_start) }
     :rejoins => for letter in letters { @stretches.rejoin(letter) }
+    :only => @stretches.begin_only(letters, mark_start)
+    :end => @stretches.end_only()
   }
 }
 

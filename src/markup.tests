@@ -223,6 +223,36 @@ test "mistakes in marking a stretch" {
   expect mistake_in(header + `{omits D}`) == "4:8: there's no copy D"
 }
 
+test "every copy that \{only} doesn't name omits its stretch" {
+  expect recovered(`one {only B C} two {*: three | C: tree} {end only} four`)
+    == ["one four", "one two three four", "one two tree four"]
+  expect parse("@copy A\n\{only A}\n@copy B\none\n\{end only}\ntwo").recover(1) == "two\n"
+}
+
+test "a copy omits wherever any stretch says so" {
+  expect recovered(`a {omits A B} b {rejoins B} {only A B} c {rejoins A} d {end only} e`)
+    == ["a d e", "a c d e", "a b e"]
+  expect recovered(`a {only B} {omits A} b {rejoins A} c {omits C} {end only} d {rejoins C}`)
+    == ["a d", "a b c d", "a"]
+}
+
+test "mistakes in marking what only some copies have" {
+  expect mistake_in(header + `{only A B} x {only A}`)
+    == `4:14: the last {only} is still open; inside it, use {omits}`
+  expect mistake_in(header + `{omits B} x {end only}`) == `4:13: there's no {only} to close`
+  expect mistake_in(header + `{only A} x {rejoins B}`) == `4:12: there's no {omits B} to close`
+  expect mistake_in(header + "x \{only A}\ny \{omits B}")
+    == `4:3: this stretch is never closed by {end only}`
+  expect mistake_in(header + "x \{omits B}\ny \{only A}")
+    == `4:3: this stretch is never closed by {rejoins B}`
+  expect mistake_in(header + `{only A} x {end only A}`) == "4:22: expected } after end only"
+  expect mistake_in(header + `{only}`) == "4:6: expected a copy's letter"
+  expect mistake_in(header + `{only A} {*: x | B: y}`)
+    == "4:10: B omits this whole stretch, so a place can't name it"
+  expect mistake_in(header + `{only A} ` + each(`{lost A}  x`, `{omits A} x`))
+    == "4:20: every copy is omitting or lost here, so none can have this text"
+}
+
 test "mistakes inside a stretch" {
   expect mistake_in(header + `{omits B} {*: x | B:` + each("}", " y}"))
     == "4:11: B omits this whole stretch, so a place can't name it"
@@ -234,7 +264,10 @@ test "mistakes inside a stretch" {
 }
 
 test "copies' letters that spell a stretch's mark are still a label" {
-  label = each("omits", "rejoins", "omits B")
-  copies = "Bomitsrejn".char_list().map(letter => "@copy {letter}\n").join("")
-  expect parse(copies + "\{{label}: x | *: y}").recover(1) == "x\n"
+  label = each("omits", "rejoins", "omits B", "only", "only B", "end")
+  copies = "Bomitsrejnlyd".char_list().map(letter => "@copy {letter}\n").join("")
+  parsed = parse(copies + "\{{label}: x | *: y}")
+  for index, letter in parsed.letters() {
+    expect parsed.recover(index) == if label.chars.has(letter) { "x\n" } else { "y\n" }
+  }
 }

@@ -1,20 +1,31 @@
 // Follows the marks that open and close stretches, to know which copies are omitting.
 
-pub type Mistake = already_omitting(Char) | nothing_to_rejoin(Char) | never_rejoins(Char)
+pub type Mistake =
+  | already_omitting(Char)
+  | nothing_to_rejoin(Char)
+  | never_rejoins(Char)
+  | only_inside_only
+  | no_only_to_end
+  | only_never_ends
 
 pub fn Mistake.message(self) -> Text {
   match self {
     :already_omitting(letter) => "{letter}'s last \{omits} is still open"
     :nothing_to_rejoin(letter) => "there's no \{omits {letter}} to close"
     :never_rejoins(letter) => "this stretch is never closed by \{rejoins {letter}}"
+    :only_inside_only => `the last {only} is still open; inside it, use {omits}`
+    :no_only_to_end => `there's no {only} to close`
+    :only_never_ends => `this stretch is never closed by {end only}`
   }
 }
 
 // Here and below, `start` is where the opening mark stands in the text.
 data Omission { letter: Char, start: Size }
 
+data Only { letters: List<Char>, start: Size }
+
 // Those that are open at some point in the text.
-pub type Stretches { omissions: List<Omission> = [] }
+pub type Stretches { omissions: List<Omission> = [], only: Only? = none }
 
 pub fn Stretches.new() -> Stretches { Stretches {} }
 
@@ -23,7 +34,9 @@ fn Stretches.has_omission(self, letter: Char) -> Bool {
 }
 
 // Whether any of them says that the copy omits.
-pub fn Stretches.leave_out(self, letter: Char) -> Bool { @has_omission(letter) }
+pub fn Stretches.leave_out(self, letter: Char) -> Bool {
+  @has_omission(letter) or (@only is some(only) and not only.letters.has(letter))
+}
 
 pub fn Stretches.omit(edit self, letter: Char, start: Size) {
   if @has_omission(letter) { fail Mistake.already_omitting(letter) }
@@ -35,8 +48,20 @@ pub fn Stretches.rejoin(edit self, letter: Char) {
   @omissions.retain(omission => omission.letter != letter)
 }
 
+pub fn Stretches.begin_only(edit self, letters: [Char], start: Size) {
+  if @only is not none { fail Mistake.only_inside_only }
+  @only = Only { letters: copy letters, start }
+}
+
+pub fn Stretches.end_only(edit self) {
+  if @only is none { fail Mistake.no_only_to_end }
+  @only = none
+}
+
 // Returns where the earliest of them begins, and the mistake that it is if the text ends here.
 pub fn Stretches.first_unclosed(self) -> (Size, Mistake)? {
-  first = try @omissions.first()
-  (first.start, Mistake.never_rejoins(first.letter))
+  var unclosed =
+    @omissions.map(omission => (omission.start, Mistake.never_rejoins(omission.letter)))
+  if @only is some(only) { unclosed.push((only.start, Mistake.only_never_ends)) }
+  unclosed.min_by(((start, _)) => start)
 }
