@@ -1,6 +1,6 @@
 // Makes up a marked text, and keeps what each copy really says. It follows README.md and NOTES.md,
 // and calls none of the program's code.
-import ./reader { Credit, Piece }
+import ./reader { Credit, Piece, StretchNote }
 
 pub const letters: List<Text> = ["A", "B", "C"]
 
@@ -47,20 +47,25 @@ pub type Step =
   | touched_place(before: Word?, Place, after: Word?)
   | touching(Parts)
   | lose_or_resume(Manuscript)
+  | omit_or_rejoin(Manuscript)
+  | begin_or_end_only(Manuscript, Manuscript)
   | new_line
   | new_paragraph
   | comment
 
-// What each copy has from one space in the marked text to the next, or none if it's lost.
-data Stretch { wordings: List<Text?> }
+// What each copy has from one space in the marked text to the next, or none if it's lost. A copy
+// that's omitting a stretch has nothing.
+data Cluster { wordings: List<Text?>, is_omitting: List<Bool> }
 
-data Line { starts_paragraph: Bool, stretches: List<Stretch> = [] }
+data Line { starts_paragraph: Bool, clusters: List<Cluster> = [] }
 
 pub type Draft {
   pub readonly text: Text = "@copy A\n@copy B\n@copy C\n",
   lines: List<Line> = [],
   is_lost: [Bool; 3] = [false; 3],
   owes_gap: [Bool; 3] = [false; 3],
+  has_omits_mark: [Bool; 3] = [false; 3],
+  only: List<Int> = [],  // the copies that an open {only} names
   starts_line: Bool = true,
   starts_paragraph: Bool = false,
 }
@@ -68,6 +73,11 @@ pub type Draft {
 pub fn Draft.new(steps: [Step]) -> Draft {
   var draft = Draft {}
   for step in steps { draft.apply(step) }
+  for index in 0..3 {
+    if draft.has_omits_mark[index] { draft.omit_or_rejoin(index) }
+  }
+
+  if not draft.only.is_empty() { draft.begin_or_end_only([]) }
 
   // A loss after the last word goes at the end of the last line.
   draft.starts_line = draft.lines.is_empty()
@@ -87,6 +97,8 @@ fn Draft.apply(edit self, step: Step) {
     }
     :touching(parts) => @type_parts(parts)
     :lose_or_resume(index) => @lose_or_resume(index)
+    :omit_or_rejoin(index) => @omit_or_rejoin(index)
+    :begin_or_end_only(one, other) => @begin_or_end_only(Set.of([one, other]).keys())
     :new_line => @end_line()
     :new_paragraph => for _ in 0..2 { @end_line() }
     :comment => {
@@ -110,6 +122,25 @@ fn Draft.lose_or_resume(edit self, index: Manuscript) {
   @owes_gap[index] = not resumes
 }
 
+fn Draft.omit_or_rejoin(edit self, index: Manuscript) {
+  @text.add("\{{if @has_omits_mark[index] { "rejoins" } else { "omits" }} {letters[index]}} ")
+  @has_omits_mark[index] = not @has_omits_mark[index]
+}
+
+fn Draft.begin_or_end_only(edit self, copies: [Int]) {
+  if @only.is_empty() {
+    @text.add("\{only {copies.map(index => letters[index]).join(" ")}} ")
+    @only.extend(copies)
+  } else {
+    @text.add(`{end only} `)
+    @only.clear()
+  }
+}
+
+fn Draft.is_omitting(self, index: Size) -> Bool {
+  not @is_lost[index] and (@has_omits_mark[index] or not (@only.is_empty() or @only.has(index)))
+}
+
 fn Part.text(self, index: Size) -> Text {
   match self {
     :plain(word) => word.text
@@ -118,18 +149,17 @@ fn Part.text(self, index: Size) -> Text {
   }
 }
 
-fn Part.markup(self, survivors: [Size]) -> Text {
+fn Part.markup(self, present: [Size]) -> Text {
   if self is :plain(word) { return word.text }
-  readings = survivors.map(
-    index => "{if index == survivors[0] { "*" } else { letters[index] }}: {@text(index)}"
-  )
+  readings =
+    present.map(index => "{if index == present[0] { "*" } else { letters[index] }}: {@text(index)}")
   "\{{readings.join(" | ")}}"
 }
 
 fn has_word(text: Str) -> Bool { text.bytes.any(c => c.is_letter()) }
 
-fn Part.omits_word(self, copies: [Size], survivors: [Size]) -> Bool {
-  copies.all(index => @text(index).is_empty()) and survivors.any(index => has_word(@text(index)))
+fn Part.omits_word(self, copies: [Size], present: [Size]) -> Bool {
+  copies.all(index => @text(index).is_empty()) and present.any(index => has_word(@text(index)))
 }
 
 // Whether the text would run on from a word before it, if there were no space between them.
@@ -138,13 +168,13 @@ fn continues_word(text: Str) -> Bool {
   has_word(rest.first_bytes(1))
 }
 
-fn wording_of(parts: [Part], index: Size, survivors: [Size]) -> Text {
+fn wording_of(parts: [Part], index: Size, present: [Size]) -> Text {
   texts = List.filled_by(3, other => parts.map(part => part.text(other)).join(""))
   text = texts[index]
   if text.is_empty() or continues_word(text) { return text }
-  agreeing = survivors.filter(other => texts[other] == text)
-  if parts[0].omits_word(agreeing, survivors) { return tie + text }
-  if parts[parts.size - 1].omits_word(agreeing, survivors) and not has_word(text) {
+  agreeing = present.filter(other => texts[other] == text)
+  if parts[0].omits_word(agreeing, present) { return tie + text }
+  if parts[parts.size - 1].omits_word(agreeing, present) and not has_word(text) {
     return text + tie
   }
 
@@ -152,17 +182,22 @@ fn wording_of(parts: [Part], index: Size, survivors: [Size]) -> Text {
 }
 
 fn Draft.type_parts(edit self, parts: [Part]) {
-  survivors = [Size(0), 1, 2].filter(index => not @is_lost[index])
-  if survivors.is_empty() { return }
-  @text.add("{parts.map(part => part.markup(survivors)).join("")} ")
-  @keep(List.filled_by(3, index => wording_of(parts, index, survivors)))
+  present = [Size(0), 1, 2].filter(index => not @is_lost[index] and not @is_omitting(index))
+  if present.is_empty() { return }
+  @text.add("{parts.map(part => part.markup(present)).join("")} ")
+  @keep(List.filled_by(3, index => wording_of(parts, index, present)))
 }
 
-// Records what the survivors have next.
+// Records what the copies that are present have next.
 fn Draft.keep(edit self, wordings: [Text]) {
   if @starts_line { @lines.push(Line { starts_paragraph: @starts_paragraph }) }
-  surviving = List.filled_by(3, at => if @is_lost[at] { none } else { some(copy wordings[at]) })
-  @lines[@lines.size - 1].stretches.push(Stretch { wordings: surviving })
+  is_omitting = List.filled_by(3, index => @is_omitting(index))
+  surviving = List.filled_by(3, index => {
+    if @is_lost[index] { return none }
+    some(if is_omitting[index] { "" } else { copy wordings[index] })
+  })
+
+  @lines[@lines.size - 1].clusters.push(Cluster { wordings: surviving, is_omitting })
   (@starts_line, @starts_paragraph, @owes_gap) = (false, false, [false; 3])
 }
 
@@ -177,8 +212,8 @@ pub fn Draft.wording(self, index: Size) -> Text {
   for line in @lines {
     if line.starts_paragraph { paragraphs.push("") }
     var shown = List<Text>()
-    for stretch in line.stretches {
-      wording = stretch.wordings[index]
+    for cluster in line.clusters {
+      wording = cluster.wordings[index]
       if wording is not none or not was_lost { shown.push(wording else reader.gap) }
       was_lost = wording is none
     }
@@ -190,7 +225,7 @@ pub fn Draft.wording(self, index: Size) -> Text {
   paragraphs.filter(paragraph => not paragraph.is_empty()).join("\n")
 }
 
-fn Stretch.pieces(self, index: Size, line: Int) -> List<Piece> {
+fn Cluster.pieces(self, index: Size, line: Int) -> List<Piece> {
   reader.pieces((@wordings[index] else reader.gap).replace(tie, ""), line)
 }
 
@@ -198,30 +233,72 @@ fn Stretch.pieces(self, index: Size, line: Int) -> List<Piece> {
 pub fn Draft.pieces(self, index: Size) -> List<Piece> {
   var pieces = List<Piece>()
   for at, line in @lines {
-    for stretch in line.stretches { pieces += stretch.pieces(index, at + 1) }
+    for cluster in line.clusters { pieces += cluster.pieces(index, at + 1) }
   }
 
   pieces
 }
 
-// Returns what an edition should print: the base's words, or else the first survivor's.
+// The base, or else the first copy that's neither lost nor omitting.
+fn Cluster.source(self, base: Size) -> Size? {
+  [base, 0, 1, 2].first_where(index => @wordings[index] is not none and not @is_omitting[index])
+}
+
+fn Cluster.printed(self, base: Size, line: Int) -> List<Piece> {
+  if @source(base) is none and @is_omitting.has(true) { return [] }
+  @pieces(@source(base) else base, line)
+}
+
+fn Cluster.has_text(self) -> Bool { @wordings.any(wording => (wording else "") != "") }
+
+// Returns what an edition should print, and whose each piece is.
 pub fn Draft.credits(self, base: Size) -> List<Credit> {
   var credits = List<Credit>()
   for at, line in @lines {
-    for stretch in line.stretches {
-      first_survivor = stretch.wordings.find_where(wording => wording is not none)
-      source = if stretch.wordings[base] is none { first_survivor } else { some(base) }
-      for piece in stretch.pieces(source else base, at + 1) {
+    for cluster in line.clusters {
+      for piece in cluster.printed(base, at + 1) {
         credits.push(Credit {
           text: piece.text,
           line: piece.line,
-          source: source.map(index => letters[index]),
+          source: cluster.source(base).map(index => letters[index]),
         })
       }
     }
   }
 
   credits
+}
+
+// Returns the notes that an edition should have on stretches, in no particular order.
+pub fn Draft.stretch_notes(self, base: Size) -> List<StretchNote> {
+  clusters = @lines.flat_map(line => line.clusters)
+  positions = List.filled_by(clusters.size, at => at)
+  var omitted_by = Map<(Int, Int), Text>()
+  for index, letter in letters {
+    runs = positions.chunks_by(
+      at => (
+        clusters[at].is_omitting[index],
+        if index == base { clusters[at].source(base) } else { none },
+      )
+    )
+    for run in runs {
+      omitted = run.filter(at => clusters[at].is_omitting[index] and clusters[at].has_text())
+      first = omitted.first() else continue
+      omitted_by.get_or_insert((first, omitted[omitted.size - 1]), "").add(letter)
+    }
+  }
+
+  omitted_by.map(((first, last), copies) => {
+    from = clusters[..first].sum(cluster => cluster.printed(base, 0).size)
+    to = clusters[..last + 1].sum(cluster => cluster.printed(base, 0).size)
+    lender = if copies.contains(letters[base]) and from < to {
+      clusters[first].source(base)
+    } else {
+      none
+    }
+
+    StretchNote { from, to, copies, lender: lender.map(index => letters[index]) }
+  })
 }
 
 // Returns the number of the first line of each paragraph but the first.

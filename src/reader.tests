@@ -15,7 +15,10 @@ pub data Piece {
 }
 
 // A note, with the range of pieces that its lemma stands for.
-data Note { line: Int, from: Size, to: Size, remark: Text, lender: Text? }
+data Note { line: Int, from: Size, to: Size, remark: Text, lender: Text?, is_on_stretch: Bool }
+
+// What a note says of a whole stretch. `copies` has the letters of those that omit it.
+pub data StretchNote { from: Int, to: Int, copies: Text, lender: Text? }
 
 pub type Page {
   pieces: List<Piece> = [],
@@ -100,12 +103,19 @@ fn numbered(line: [Piece]) -> List<Piece> {
 fn read_note(printed: [Piece], row: Str) -> Note {
   (line_numbers, some(rest)) = row.cut(' ') else panic("a note has only a number")
   (lemma, some(ending)) = rest.trim().cut_text("] ") else panic("a note has no lemma")
-  (remark, lender) = ending.cut_text(" (text from ")
+  (remark, aside) = ending.trim_suffix(")").cut_text(" (")
+  (about, lender) = (aside else "").cut_text("text from ")
+  expect if lender is none {
+    about is "" | "whole stretch"
+  } else {
+    about is "" | "whole stretch, "
+  }
+
   lines =
     line_numbers.split_text("–").map(digits => digits.to_int() else panic("not a line number"))
   (from, to) = locate(printed, hide_own_signs(lemma), lines[0], lines[lines.size - 1])
   expect lender is none or from < to
-  Note { line: lines[0], from, to, remark, lender: lender.map(name => copy name.trim_suffix(")")) }
+  Note { line: lines[0], from, to, remark, lender, is_on_stretch: not about.is_empty() }
 }
 
 // Returns the one range that a quotation fits. A repeated word fits only with its number.
@@ -189,6 +199,32 @@ fn replacement(remark: Str, letter: Str) -> Text? {
   wording
 }
 
+pub fn Page.stretch_notes(self) -> List<StretchNote> {
+  @notes.filter(note => note.is_on_stretch).map(note => {
+    copies = note.remark.strip_prefix("om. ") else panic("a stretch can only be omitted")
+    StretchNote { from: note.from, to: note.to, copies, lender: note.lender }
+  })
+}
+
+// A point at the edge of a stretch may be inside it or not.
+fn Page.may_be_in_stretch(self, note: Note, letter: Str) -> Bool {
+  @stretch_notes().any(
+    stretch => stretch.copies.contains(letter)
+      and stretch.from <= note.from
+      and note.to <= stretch.to
+  )
+}
+
+// Returns what this copy has in each note on a disagreement inside a stretch that it omits, or none
+// where it's left to agree.
+pub fn Page.said_inside_stretches(self, letter: Str) -> List<Text?> {
+  omitted = @stretch_notes().filter(stretch => stretch.copies.contains(letter))
+  @notes
+    .filter(note => not note.is_on_stretch and not note.remark.starts_with("lac. "))
+    .filter(note => omitted.any(stretch => stretch.from < note.to and note.from < stretch.to))
+    .map(note => replacement(note.remark, letter))
+}
+
 pub fn Page.rebuild(self, letter: Str) -> List<Piece> {
   var added_before = List.filled(@pieces.size + 1, List<Piece>())
   var in_place_of = @pieces.map(piece => List.filled(1, piece))
@@ -196,10 +232,11 @@ pub fn Page.rebuild(self, letter: Str) -> List<Piece> {
     (from, to) = (note.from, note.to)
     wording = replacement(note.remark, letter) else continue
 
-    // A copy is only named where it's lost, or where the reader can see a difference.
+    // A copy is only named where it's lost or omits a stretch, or where the reader can see a
+    // difference.
     spaced =
       @pieces[from..to].map(piece => if piece.follows_space { " {piece.text}" } else { piece.text })
-    expect wording == gap or wording != spaced.join("").trim()
+    expect wording == gap or wording != spaced.join("").trim() or @may_be_in_stretch(note, letter)
     words = pieces(wording, note.line)
     if from == to { added_before[from].extend(words) }
     for at in from..to {

@@ -1,13 +1,17 @@
 // Checks both commands against made-up texts, in which each copy's wording is known.
 import ./draft { Draft, Manuscript, Part, Phrase, Step, Word, letters }
 import ./markup
-import ./reader { Page, outline }
+import ./reader { Page, StretchNote, outline }
 import ./report
 
 type SlipSize = Int where 0 <= it <= 3
 
 fn edition_of(drafted: Draft, base: Size) -> Page {
   Page(report.render(markup.parse(drafted.text), base))
+}
+
+fn in_order(notes: [StretchNote]) -> List<StretchNote> {
+  notes.sorted_by(note => (note.from, note.to, note.copies[..]))
 }
 
 fn check_recovery(drafted: Draft) {
@@ -61,6 +65,25 @@ test "an edition brackets just the borrowed words, and says whose they are" (
 ) {
   drafted = Draft(steps)
   expect edition_of(drafted, base).credits(letters[base]) == drafted.credits(base)
+}
+
+test "each run that copies omit has one note, which has none of the words that they've lost" (
+  steps: List<Step>,
+  base: Manuscript,
+) {
+  drafted = Draft(steps)
+  expect in_order(edition_of(drafted, base).stretch_notes())
+    == in_order(drafted.stretch_notes(base))
+}
+
+test "a copy is never left to agree inside a stretch that it omits" (
+  steps: List<Step>,
+  base: Manuscript,
+) {
+  page = edition_of(Draft(steps), base)
+  for letter in letters {
+    expect page.said_inside_stretches(letter).all(wording => wording == "")
+  }
 }
 
 test "an edition has the editor's paragraphs" (steps: List<Step>, base: Manuscript) {
