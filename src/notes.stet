@@ -117,11 +117,13 @@ pub fn gather(collated: Collation, made: Edition, located: Locator) -> List<Note
     disagreement_is_true(note, sites, made.base, located)
   }
 
+  spec unsorted_stretches = on_stretches
   notes = (on_losses + on_stretches + on_disagreements).sorted_by(
     note => (note.span.first_line, note.run.from)
   )
 
-  // Each dispute still has its note after the sort.
+  // Each stretch and each dispute still has its note after the sort.
+  prove every note in unsorted_stretches { notes.has(note) }
   prove every at, site in sites {
     if site.dispute is not none {
       any note in notes { note.run.has(at) and note.remark is :disagreement(_) }

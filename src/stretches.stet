@@ -27,7 +27,11 @@ data Only { letters: List<Char>, start: Size }
 // Those that are open at some point in the text.
 pub type Stretches { omissions: List<Omission> = [], only: Only? = none }
 
-pub fn Stretches.new() -> Stretches { Stretches {} }
+pub fn Stretches.new() -> Stretches {
+  claim every letter: Char { not result.leave_out(letter) }
+
+  Stretches {}
+}
 
 fn Stretches.has_omission(self, letter: Char) -> Bool {
   @omissions.any(omission => omission.letter == letter)
@@ -39,27 +43,53 @@ pub fn Stretches.leave_out(self, letter: Char) -> Bool {
 }
 
 pub fn Stretches.omit(edit self, letter: Char, start: Size) {
+  claim fails == (old self).has_omission(letter)
+  claim if succeeds {
+    @only == old @only and every other: Char {
+      @has_omission(other) == (other == letter or (old self).has_omission(other))
+    }
+  }
+
   if @has_omission(letter) { fail Mistake.already_omitting(letter) }
   @omissions.push(Omission { letter, start })
 }
 
 pub fn Stretches.rejoin(edit self, letter: Char) {
+  claim succeeds == (old self).has_omission(letter)
+  claim if succeeds {
+    @only == old @only and every other: Char {
+      @has_omission(other) == (other != letter and (old self).has_omission(other))
+    }
+  }
+
   if not @has_omission(letter) { fail Mistake.nothing_to_rejoin(letter) }
   @omissions.retain(omission => omission.letter != letter)
 }
 
 pub fn Stretches.begin_only(edit self, letters: [Char], start: Size) {
+  claim succeeds == (old @only is none)
+  claim if succeeds {
+    every letter: Char {
+      @leave_out(letter) == ((old self).leave_out(letter) or not letters.has(letter))
+    }
+  }
+
   if @only is not none { fail Mistake.only_inside_only }
   @only = Only { letters: copy letters, start }
 }
 
 pub fn Stretches.end_only(edit self) {
+  claim fails == (old @only is none)
+  claim every letter: Char { @leave_out(letter) == (old self).has_omission(letter) }
+
   if @only is none { fail Mistake.no_only_to_end }
   @only = none
 }
 
 // Returns where the earliest of them begins, and the mistake that it is if the text ends here.
 pub fn Stretches.first_unclosed(self) -> (Size, Mistake)? {
+  claim (result is none) == (@omissions.is_empty() and @only is none)
+
   var unclosed =
     @omissions.map(omission => (omission.start, Mistake.never_rejoins(omission.letter)))
   if @only is some(only) { unclosed.push((only.start, Mistake.only_never_ends)) }
