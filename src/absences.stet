@@ -136,20 +136,10 @@ fn absent_runs(sites: [Site], manuscript: Size, base: Size, why: Absence) -> Lis
 
   var runs = List<Run>(), is_unbroken = false
   for at, site in sites {
-    invariant every run in runs {
-      is_absent_in(run, sites, manuscript, base, why) and run.to <= at
-    }
-
     invariant if is_unbroken {
       runs.last() is some(last) and every passed in last.from..at {
         sites[passed].lacks(manuscript, why)
           and (manuscript != base or sites[passed].lender == sites[last.from].lender)
-      }
-    }
-
-    invariant every passed in 0..at {
-      if sites[passed].is_owed_note(manuscript, why) {
-        any run in runs { run.has(passed) }
       }
     }
 

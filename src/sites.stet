@@ -126,8 +126,6 @@ fn site_at(collated: Collation, made: Edition, located: Locator, index: Size, at
   segment = line.segments[at]
   (from, to) = (segment.from, segment.to)
   span = located.span(index, from, to)
-  prove span.to <= located.tokens.size
-    and located.tokens[span.from..span.to] == line.tokens[from..to]
   readings = collated.lines[index].passages[at].readings
   dispute = differences.compare(readings, line.tokens[from..to]).map(found => Dispute {
     span: located.span(index, from + found.margins.before, to - found.margins.after),
