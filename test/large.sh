@@ -5,11 +5,13 @@ set -eu
 repeats=50000
 sentence='we left the port with {*: the | B: a | C:} fleet {lost D} in May. {resumes D}'
 
-# Writes the text, with the given separator after each sentence.
+# Writes the text, with the given separator after each sentence, and any first and last lines.
 write_text() {
-  awk -v repeats=$repeats -v sentence="$sentence" -v ORS="$1" 'BEGIN {
+  awk -v repeats=$repeats -v sentence="$sentence" -v ORS="$1" -v first="${2-}" -v last="${3-}" 'BEGIN {
     for (code = 65; code <= 90; code++) printf "@copy %c\n", code
+    printf "%s\n", first
     for (i = 0; i < repeats; i++) print sentence
+    printf "%s\n", last
   }' > text
 }
 
@@ -28,3 +30,17 @@ for separator in '\n' ' '; do
 done
 
 expect_count 1 '1  the¹⁰⁰⁰⁰⁰] a B; om. C'
+
+# Here one stretch runs through the whole text, and each sentence has another.
+sentence='we left {omits E} the port with {*: the | B: a} fleet {rejoins E} in May.'
+for separator in '\n' ' '; do
+  write_text "$separator" '{only B C E}' '{end only} Amen.'
+  "$PROGRAM" recover A text > out
+  echo 'Amen.' | diff - out
+  "$PROGRAM" recover E text > out
+  expect_count $repeats 'we left in May.'
+  "$PROGRAM" edition A text > out
+  expect_count 1 '] om. ADFGHIJKLMNOPQRSTUVWXYZ (whole stretch, text from B)'
+  expect_count $repeats '] om. E (whole stretch)'
+  expect_count $repeats '] the C; om. ADEFGHIJKLMNOPQRSTUVWXYZ'
+done
