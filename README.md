@@ -54,9 +54,11 @@ This is examples/voyage.txt:
 - `@copy A Venice` names a copy by one letter, with a description if you like. These lines come first.
 - `{A C: May | B: June}` is a place where copies differ. Every surviving copy needs exactly one
   reading. `*` stands for all the survivors that aren't named, and `B:` alone means that B omits the
-  words. Whatever touches the braces joins each reading.
+  words. Whatever touches the braces joins each reading. Places don't nest.
 - `{lost C}` is where C breaks off, and `{resumes C}` where it begins again, if it does. Each may name
   several copies. They go between words, and outside places. Typing the sign `⟨***⟩` is refused.
+- `{omits V}` … `{rejoins V}` and `{only Z R}` … `{end only}` enclose long omissions and additions.
+  See "Stretches" below.
 - A blank line starts a paragraph, and a line that begins with `#` is a comment.
 - A backslash before any of `{ } | : # @ \` makes it plain text.
 
@@ -73,45 +75,110 @@ isn't named in a note on a disagreement agrees with the edition there.
 | `“^”`, `“…”`, `“m²”` | before the `]`: the text's own caret, dots or superscript |
 | `add.`, `om.` | the copy adds these words, or omits the edition's |
 | `lac.` | lacuna: the copy's pages are lost. Each loss also has a note of its own, which says nothing of the other copies |
+| `om. V (whole stretch)` | V omits all of this stretch, though its pages are whole. The note says nothing of the other copies |
 | `“land; sky” B` | a reading that could be taken for part of the note. A “ that begins a reading is always the note's, so `““Go” B` means that B has `“Go` |
-| `⟨words⟩` | the base is lost, so these are from the first surviving copy, which a note names |
+| `⟨words⟩` | the base is lost or omits a stretch, so these are from the first copy that's neither lost nor omitting. A note names it, as in `text from F` |
 | `⟪words⟫` | the same, in an edition whose text has ⟨ ⟩ of its own or borrows `***`. A line above the text says so |
 | `⟨***⟩` | a gap in a recovered copy, or in an edition where every copy is lost |
 
+## Stretches
+Where a copy skips or adds many words, mark that *stretch* once, and mark the other copies'
+variants inside it as usual. This is examples/desert.txt:
+
+    @copy F
+    @copy Z
+    @copy V
+    @copy L
+
+    He rides seven days {lost L} along a dull road.
+    {omits V}
+    For three days he finds no water, and what there is
+    is {*: bitter | Z: salt} and green. {resumes L}
+    {rejoins V}
+    Then he comes to a river. {only Z L} It is {*: wide | L: very wide}. {end only}
+
+After the list of copies, `variants edition F examples/desert.txt` prints:
+
+    1  He rides seven days along a dull road.
+    2  For three days he finds no water, and what there is
+    3  is bitter and green.
+    4  Then he comes to a river. ⟨It is wide.⟩
+
+    Notes
+    1–3  along … green.] lac. L
+    2–3  For … green.] om. V (whole stretch)
+    3    bitter] salt Z; om. V; lac. L
+    4    It … wide.] om. FV (whole stretch, text from Z)
+    4    is ^] add. very L; om. FV
+
+- `{omits V}` … `{rejoins V}` encloses a stretch that V skips, though its pages are whole. Each mark
+  may name several copies. `{only Z L}` … `{end only}` encloses one that every copy but Z and L omits.
+- The marks go between words, and outside places. A line of nothing but marks has no number.
+- A stretch may hold places, lines, paragraphs and losses, and overlap other stretches. A copy omits
+  wherever any stretch says so, except where it's lost. If it resumes inside, it omits the rest.
+- At a place, an omitting copy needs no reading, and `*` leaves it out.
+- These are refused: a place that names an omitting copy, text that no copy has, `{omits V}` while V's
+  last is open, `{only}` inside another, a closing mark with nothing to close, and a stretch that's
+  never closed.
+- A recovered copy has nothing for a stretch that it omits, and no gap sign.
+
+Each unbroken run that a copy omits has one note, which copies with just the same run share. The
+base's run is split wherever the lender changes. A stretch with no text has no note.
+
+Inside a stretch, only the copies that have it decide whether a place has a note. That note, even on
+an addition, also lists the omitting copies under `om.`, together with any that omit just those
+words. It comes after the other readings and before `lac.` Of notes that begin together, losses come
+first, then stretches in the order of their first copies, then disagreements.
+
+## Limits
+- **Notes have no escapes,** so three rare texts can imitate one:
+  - `sea] “x;” B; “y;” C` is also printed if C alone reads `x;” B; “y;`.
+  - `a] “b] c” B` is also printed if the edition has `a] “b`, and B reads `c”`.
+  - `“m²”]` is either the word `m²` or a second `m` in quotation marks, if a line has both.
+- **A long place has one note,** and so do places with no space between them. So in a script without
+  spaces, all the places of a line share one long note.
+- **Characters are compared as typed.** An `é` typed as one character and as two gives
+  `cité] cité B`.
+
 ## What's proved, and what's tested
-A *passage* is a place with whatever touches it, or the common text between places, loss marks and
-line ends. These are proved, for calls that return:
-- **One reading each.** Given a place's labels and which copies are lost, the place is accepted just
-  when each survivor has exactly one reading, no lost copy is named, and every reading has a copy.
-  Each survivor is assigned its own. Every passage of any text that's read has one reading for each
-  copy, and is made with "lost" for just the copies that the parser then holds to be lost. Following
-  the loss marks, and getting a reading's words from the markup, are only tested.
+A *passage* is a place with whatever touches it, or the common text between places, marks and line
+ends. A copy is *present* where it's neither lost nor omitting a stretch. These are proved, for calls
+that return:
+- **One reading each.** Given a place's labels and which copies are lost or omitting, the place is
+  accepted just when each present copy has exactly one reading, no other is named, and every reading
+  has a copy. Each present copy is assigned its own. Every passage of any text that's read has one
+  reading for each copy. It's made with "lost" for just the copies that the parser then holds to be
+  lost, and with no words but "omitting" for just the others that an open stretch leaves out.
+  Following the marks through the text, and getting a reading's words from the markup, are only tested.
 - **Recovery.** Given the passages, a recovered copy is exactly its own words in order, with one gap
-  for each run of passages where it's lost, and with its lines and paragraphs. There's one space
-  between words and signs, except where a sign touches its neighbor. Deciding which signs do is only
-  tested.
+  for each run of passages where it's lost, nothing for a stretch that it omits, and with its lines
+  and paragraphs. There's one space between words and signs, except where a sign touches its
+  neighbor. Deciding which signs do is only tested.
 - **The edition's text.** Each line has its passages in order, and nothing else. A passage has the
-  base's words if the base survives there, or else the first survivor's, and is a gap only if every
-  copy is lost.
-- **Losses.** Wherever a copy is lost, a note on that loss covers the passage. Such a note covers no
-  passage where a copy that it names survives. If the base is lost, the note's lender has the words
-  that the edition borrowed.
-- **Disagreements.** Wherever a survivor differs from the edition, a note covers the passage, and
-  names just the copies that differ or are lost. Making the change that it gives restores a
-  survivor's own passage, even where omissions were joined. A lost copy is only ever said to be lost.
+  base's words if the base is present there, or else those of the first copy that is. If none is, it's
+  a gap where every copy is lost, and otherwise empty.
+- **Losses and stretches.** Wherever a copy is lost, a note on that loss covers the passage. Wherever
+  it omits a stretch in which another copy has words, a note on that stretch does. A loss's note only
+  covers passages where the copies that it names are lost, and a stretch's only those where they're
+  omitting and not lost. If it names the base, the note's lender has the words that the edition
+  borrowed.
+- **Disagreements.** Wherever a present copy differs from the edition, a note covers the passage, and
+  names just the copies that differ, are lost or are omitting. Making the change that it gives
+  restores a present copy's own passage, even where omissions were joined. A lost copy is only ever
+  said to be lost, and an omitting one to omit.
 - **Locating a note.** A note's first and last words are on the lines that it gives, and notes are in
   the order of their first lines. Given which of a line's words count as the same, just the repeated
   ones are numbered, in order, and no two occurrences get the same number.
 
 The proofs about an edition stop before it's printed. So these are only tested: the ⟨ ⟩, the words
-that a note quotes and the numbers put on them, and the wording and letters of its remark. So are
-reading the markup, telling words apart, keeping notes few and short, giving each just once, the
-command line, and that nothing crashes.
+that a note quotes and the numbers put on them, and the wording, order and letters of its remark. So
+are reading the markup, telling words apart, keeping notes few and short, giving each just once, the
+order of notes that begin together, the command line, and that nothing crashes.
 
 The tests make up texts of three copies, with commas, semicolons, quotation marks, hyphens,
-apostrophes, carets, dots, angle brackets, places inside words, places that touch, losses and
-paragraphs. Each recovered copy has to match to the last space. A separate reader, with only the
-printed edition, has to rebuild each copy's words and signs on their lines, and its gaps, and to say
-whose every printed word is. It doesn't rebuild the spacing beside a sign. Square brackets and
-superscripts in the text are only tested by examples, and NOTES.md lists the rare notes that they let
-be read in two ways.
+apostrophes, carets, dots, angle brackets, places inside words, places that touch, losses, overlapping
+stretches and paragraphs. Each recovered copy has to match to the last space. A separate reader, with
+only the printed edition, has to rebuild each copy's words and signs on their lines, and its gaps, to
+say whose every printed word is, and to find just the runs that each copy omits. It doesn't rebuild
+the spacing beside a sign. Square brackets and superscripts in the text are only tested by examples,
+and "Limits" lists the rare notes that they let be read in two ways.
