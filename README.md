@@ -148,8 +148,8 @@ that return:
   accepted just when each present copy has exactly one reading, no other is named, and every reading
   has a copy. Each present copy is assigned its own. Every passage of any text that's read has one
   reading for each copy. It's made with "lost" for just the copies that the parser then holds to be
-  lost, and with no words but "omitting" for just the others that an open stretch leaves out.
-  Following the marks through the text, and getting a reading's words from the markup, are only tested.
+  lost, and with "omitting" for just the others that an open stretch leaves out. Following the marks
+  through the text, and getting a reading's words from the markup, are only tested.
 - **Recovery.** Given the passages, a recovered copy is exactly its own words in order, with one gap
   for each run of passages where it's lost, nothing for a stretch that it omits, and with its lines
   and paragraphs. There's one space between words and signs, except where a sign touches its
@@ -181,4 +181,5 @@ stretches and paragraphs. Each recovered copy has to match to the last space. A 
 only the printed edition, has to rebuild each copy's words and signs on their lines, and its gaps, to
 say whose every printed word is, and to find just the runs that each copy omits. It doesn't rebuild
 the spacing beside a sign. Square brackets and superscripts in the text are only tested by examples,
-and "Limits" lists the rare notes that they let be read in two ways.
+and "Limits" lists the rare notes that they let be read in two ways. A note on a disagreement that names
+both an omitting copy and a lost one takes four copies, so only examples test how it's printed.
