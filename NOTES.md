@@ -1,11 +1,10 @@
 # Notes
 
 ## Open questions about the spec
-- **Has a stretch "no text" if only the edition has no words in it?** No: it has text if any copy has
-  words there. So `are {omits V} {*: | R: very} {rejoins V}` gives `are ^] om. V (whole stretch)`, as a
-  loss would. Such a note names no lender, since nothing was borrowed.
-- **What does an edition print where every copy that has a stretch is lost?** Nothing, and a `lac.`
-  note marks the point. `⟨***⟩` would say that the omitting copies had lost pages too.
+- **Should an extract leave out a note that begins before its first line and runs into it?** The
+  ticket for `--lines` asks for the notes that begin on its lines. But such a note may be all that says
+  that a copy is lost there, or omits those words, and without it the copy would seem to agree. That
+  would break rules 2, 4 and 7, so it's printed too.
 
 ## Rules that must always hold
 1. Every copy has exactly one reading at each place where it survives. A text that gives it none,
@@ -19,6 +18,9 @@
 6. An edition never passes off another copy's words as the base's. With the borrowed words struck
    out, it has just its base's words.
 7. A copy that omits a stretch gets none of its words, and is never counted as agreeing inside it.
+8. A line has the same number and words however it's asked for, so a citation from an extract is good
+   for the whole edition.
+9. Asking for all the lines prints just the whole edition.
 
 ## Other rules
 - Where the base is lost or omits a stretch, an edition borrows the words of the first copy that's
@@ -66,3 +68,11 @@
   that overlap or meet make one run. The copy's own loss breaks it, even a loss with no text.
 - Notes begin together if they begin at the same place or the same common words. So a stretch that
   opens with another copy's addition begins there, and not at the first word that its note quotes.
+- A stretch has text if any copy has words in it, even if the edition has none. So
+  `are {omits V} {*: | R: very} {rejoins V}` gives `are ^] om. V (whole stretch)`, with no lender.
+- Where all the copies that have a stretch are lost, and the rest omit it, the edition has no gap
+  sign. A `lac.` note marks the point.
+- A range that's badly written is reported before the text is read. One that begins past the last line
+  is reported after any mistake in the text or the copy's letter. A text with no lines has no range.
+- A range's numbers may have leading zeros, and any number of digits. Giving `--lines` twice is a
+  mistake in the command.
