@@ -3,15 +3,22 @@ import cli
 import io
 import system
 import ./collation { Collation }
+import ./line_range { LineRange }
 import ./markup
 import ./report
 
 // Compares the copies of a text whose variants are marked inline.
 type Command =
   | recover(letter: Text, file: cli.FileOrDash)  // print one copy's wording
-  | edition(letter: Text, file: cli.FileOrDash)  // print one copy's text, with notes on the others
+  // print one copy's text, with notes on the others
+  | edition(letter: Text, file: cli.FileOrDash, Options)
+
+data Options {
+  lines: LineRange?,  // print just line N, or lines N to M, and their notes
+}
 
 Command is cli.Cli
+Options is cli.Cli { lines as "--lines N-M" }
 
 // Each holds the message for the user.
 type Failure = bad_text(Text) | bad_request(Text) | output_lost(Text)
@@ -30,15 +37,23 @@ fn find_manuscript(loaded: Collation, name: Str) -> Size {
     else fail Failure.bad_request("there's no copy {name}; the text has {names.join(", ")}")
 }
 
+fn find_lines(loaded: Collation, wanted: LineRange?) -> LineRange {
+  count = loaded.lines.size
+  range = wanted else return LineRange.all(count)
+  noun = if count == 1 { "line" } else { "lines" }
+  range.within(count)
+    else fail Failure.bad_request("--lines begins past the end; the edition has {count} {noun}")
+}
+
 fn run(command: Command) {
   output = match command {
     :recover(letter, file) => {
       loaded = load(file)
       loaded.recover(find_manuscript(loaded, letter))
     }
-    :edition(letter, file) => {
+    :edition(letter, file, options) => {
       loaded = load(file)
-      report.render(loaded, find_manuscript(loaded, letter))
+      report.render(loaded, find_manuscript(loaded, letter), find_lines(loaded, options.lines))
     }
   }
 
@@ -52,7 +67,7 @@ fn complain(exit_code: u8, message: Str) -> u8 {
 }
 
 fn main() -> u8 {
-  command = cli.read<Command>("variants") catch e { return cli.report(e) }
+  command = cli.read<Command>("variants", reject_repeats: true) catch e { return cli.report(e) }
   run(command) catch failure {
     return match failure {
       :bad_text(message) => complain(1, message)

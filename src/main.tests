@@ -249,3 +249,252 @@ test "a mistake in a stretch is reported at its place, or at its opening mark" w
       == refusal(1, `open:5:1: this stretch is never closed by {rejoins B}`)
   })
 }
+
+const journey = """
+  @copy F
+  @copy Z
+  @copy V
+
+  We left Acre in \{*: May | Z: June}.
+  \{lost V} The road was \{*: dull | Z: long}. \{resumes V}
+  We rested.
+
+  At the gate \{*: the | V: a} guard met us.
+  \{only Z} He was old. \{end only}
+
+  We bought \{*: salt | Z:} and silk.
+  We slept.
+  We rode on.
+  For three days \{omits V} we found no water,
+  or it was \{*: bitter | Z: salt}. \{rejoins V}
+  Then we came to \{*: Kerman | Z: Cherman}.
+
+  """
+
+test "an extract keeps its lines' numbers, the paragraph breaks between them, and their notes"
+    with scenarios {
+  expected = """
+    F  (base)
+    Z
+    V
+
+    4  At the gate the guard met us.
+    5  ⟨He was old.⟩
+
+    6  We bought salt and silk.
+
+    Notes
+    4  the²] a V
+    5  He … old.] om. FV (whole stretch, text from Z)
+    6  salt] om. Z
+
+    """
+  with_tool(() => {
+    expect run_command("edition F - --lines 4-6", input: journey)
+      == CommandResult { stdout: expected }
+  })
+}
+
+test "an extract with no notes has no heading for them" with scenarios {
+  expected = """
+    F  (base)
+    Z
+    V
+
+    3  We rested.
+
+    """
+  with_tool(() => {
+    expect run_command("edition F - --lines 3", input: journey)
+      == CommandResult { stdout: expected }
+  })
+}
+
+test "an extract has a note that ends further on" with scenarios {
+  expected = """
+    F  (base)
+    Z
+    V
+
+    8  We rode on.
+    9  For three days we found no water,
+
+    Notes
+    9–10  we … bitter.] om. V (whole stretch)
+
+    """
+  with_tool(() => {
+    expect run_command("edition F - --lines 8-9", input: journey)
+      == CommandResult { stdout: expected }
+  })
+}
+
+test "an extract stops at the last line" with scenarios {
+  expected = """
+    F  (base)
+    Z
+    V
+
+     9  For three days we found no water,
+    10  or it was bitter.
+    11  Then we came to Kerman.
+
+    Notes
+    9–10  we … bitter.] om. V (whole stretch)
+    10    bitter] salt Z; om. V
+    11    Kerman] Cherman Z
+
+    """
+  with_tool(() => {
+    expect run_command("edition F - --lines 9-50", input: journey)
+      == CommandResult { stdout: expected }
+  })
+}
+
+test "asking for all the lines prints the whole edition" with scenarios {
+  expected = """
+    F  (base)
+    Z
+    V
+
+     1  We left Acre in May.
+     2  The road was dull.
+     3  We rested.
+
+     4  At the gate the guard met us.
+     5  ⟨He was old.⟩
+
+     6  We bought salt and silk.
+     7  We slept.
+     8  We rode on.
+     9  For three days we found no water,
+    10  or it was bitter.
+    11  Then we came to Kerman.
+
+    Notes
+    1     May] June Z
+    2     The … dull.] lac. V
+    2     dull] long Z; lac. V
+    4     the²] a V
+    5     He … old.] om. FV (whole stretch, text from Z)
+    6     salt] om. Z
+    9–10  we … bitter.] om. V (whole stretch)
+    10    bitter] salt Z; om. V
+    11    Kerman] Cherman Z
+
+    """
+  with_tool(() => {
+    expect run_command("edition F -" + each("", " --lines 1-11"), input: journey)
+      == CommandResult { stdout: expected }
+  })
+}
+
+test "a copy doesn't seem to agree in an extract that begins inside a stretch that it omits"
+    with scenarios {
+  text = "@copy A\n@copy B\n\{omits B} one\ntwo\nthree \{rejoins B}"
+  expected = """
+    A  (base)
+    B
+
+    2  two
+
+    Notes
+    1–3  one … three] om. B (whole stretch)
+
+    """
+  with_tool(() => {
+    expect run_command("edition A - --lines 2", input: text) == CommandResult { stdout: expected }
+  })
+}
+
+test "an extract that begins inside a loss says who is lost, and whose words it has"
+    with scenarios {
+  text = "@copy A\n@copy B\n\{lost A} one\ntwo \{resumes A}\n\{A: three | B: four}"
+  expected = """
+    A  (base)
+    B
+
+    2  ⟨two⟩
+    3  three
+
+    Notes
+    1–2  one two] lac. A (text from B)
+    3    three] four B
+
+    """
+  with_tool(() => {
+    expect run_command("edition A - --lines 2-3", input: text) == CommandResult { stdout: expected }
+  })
+}
+
+test "an extract has an omission that runs on from the line before it" with scenarios {
+  text = "@copy A\n@copy B\n\{A: one | B:}\n\{A: two | B:} three"
+  expected = """
+    A  (base)
+    B
+
+    2  two three
+
+    Notes
+    1–2  one two] om. B
+
+    """
+  with_tool(() => {
+    expect run_command("edition A - --lines 2", input: text) == CommandResult { stdout: expected }
+  })
+}
+
+test "an extract has the whole edition's brackets, and the line about them" with scenarios {
+  text = "@copy A\n@copy B\n⟨one⟩\n\{lost A} two"
+  expected = """
+    A  (base)
+    B
+
+    Any borrowed words are in ⟪ ⟫, not ⟨ ⟩.
+
+    2  ⟪two⟫
+
+    Notes
+    2  two] lac. A (text from B)
+
+    """
+  with_tool(() => {
+    expect run_command("edition A - --lines 2", input: text) == CommandResult { stdout: expected }
+  })
+}
+
+test "a range that begins past the end is refused with the number of lines" with scenarios {
+  with_tool(() => {
+    expect run_command("edition F - --lines 12-14", input: journey)
+      == refusal(2, "--lines begins past the end; the edition has 11 lines")
+    expect run_command("edition F - --lines 1", input: "@copy F\n")
+      == refusal(2, "--lines begins past the end; the edition has 0 lines")
+    expect run_command("edition F - --lines 1001", input: "@copy F\n" + "on\n".repeat(1000))
+      == refusal(2, "--lines begins past the end; the edition has 1000 lines")
+  })
+}
+
+test "a badly written range is a mistake in the command" with scenarios {
+  rule = "has to be N or N-M in digits, where N is at least 1 and M is at least N"
+  with_tool(() => {
+    expect run_command("edition F - --lines " + each("6-4", "0", "-4", "four"), input: journey)
+      == refusal(2, "--lines {rule} (see --help)")
+  })
+}
+
+test "only an edition takes a range, and only one" with scenarios {
+  with_tool(() => {
+    expect run_command("recover A voyage --lines 1")
+      == refusal(2, "unknown option --lines (see --help)")
+    expect run_command("edition A voyage --lines 1 --lines 2")
+      == refusal(2, "--lines was given twice (see --help)")
+  })
+}
+
+test "a mistake in the text is refused even outside the range" with scenarios {
+  with_tool(() => {
+    write_file("t.txt", journey + "It is \{F: large | Z: great}.\n")
+    expect run_command("edition F t.txt --lines " + each("1-2", "99"))
+      == refusal(1, `t.txt:18:7: V has no reading here; if it omits these words, add "| V:"`)
+  })
+}

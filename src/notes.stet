@@ -1,9 +1,10 @@
 // Decides which notes an edition has.
-part absences, disagreements, sites
+part absences, disagreements, extracts, sites
 
 import ./collation { Absence, Collation, Passage, Reading, passages_of }
 import ./differences { Entry, Variant }
 import ./edition { Edition }
+import ./line_range { LineRange }
 import ./locator { Locator, Span }
 import ./tokens { Token }
 

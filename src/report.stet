@@ -2,19 +2,22 @@
 import ./collation { Collation }
 import ./differences { Entry, Variant }
 import ./edition { Brackets, Edition, usual_brackets }
+import ./line_range { LineRange }
 import ./locator { Locator }
 import ./notes { Note }
 import ./tokens { Token }
 
 const abbreviations: List<Text> = ["add.", "om.", "lac."]
 
-pub fn render(collated: Collation, base: Size) -> Text {
+// The whole edition is made however few lines are shown, so that an extract has the same brackets
+// and notes.
+pub fn render(collated: Collation, base: Size, shown: LineRange) -> Text {
   made = Edition(collated, base)
   sections = [
     list_of_copies(collated, base),
     legend(made.brackets),
-    numbered_text(collated, made),
-    list_of_notes(collated, made),
+    numbered_text(collated, made, shown),
+    list_of_notes(collated, made, shown),
   ]
   sections.filter(section => not section.is_empty()).join("\n")
 }
@@ -34,11 +37,11 @@ fn legend(brackets: Brackets) -> Text {
   "Any borrowed words are in {brackets.open} {brackets.close}, not ⟨ ⟩.\n"
 }
 
-fn numbered_text(collated: Collation, made: Edition) -> Text {
-  width = "{made.lines.size}".size
+fn numbered_text(collated: Collation, made: Edition, shown: LineRange) -> Text {
+  width = "{shown.to}".size
   var output = ""
-  for index, line in collated.lines {
-    if line.starts_paragraph and index > 0 { output.push('\n') }
+  for index in shown.from..shown.to {
+    if collated.lines[index].starts_paragraph and index > shown.from { output.push('\n') }
     output.add(row("{index + 1}".pad_start(width), made.line_text(index)))
   }
 
@@ -49,12 +52,12 @@ fn row(margin: Str, body: Str) -> Text {
   if body.is_empty() { "{margin}\n" } else { "{margin}  {body}\n" }
 }
 
-fn list_of_notes(collated: Collation, made: Edition) -> Text {
+fn list_of_notes(collated: Collation, made: Edition, shown: LineRange) -> Text {
   proved require made.is_of(collated)
 
   located = Locator(made)
   letters = collated.letters()
-  gathered = notes.gather(collated, made, located)
+  gathered = notes.on_lines(notes.gather(collated, made, located), shown)
   width = gathered.map(note => note.span.line_numbers().char_count()).max() else return ""
   var output = "Notes\n"
   for note in gathered {

@@ -2,7 +2,7 @@ import ./markup
 
 fn notes_on(body: Str, base: Size = 0) -> List<Text> {
   collated = markup.parse("@copy A\n@copy B\n@copy C\n@copy D\n" + body)
-  listed = list_of_notes(collated, Edition(collated, base))
+  listed = list_of_notes(collated, Edition(collated, base), LineRange.all(collated.lines.size))
   listed.trim_prefix("Notes\n").lines().map(line => line.words().list().join(" "))
 }
 
@@ -141,7 +141,7 @@ test "only the base's loss is split where the lender changes" {
 
 test "line numbers and notes are in columns, with one blank line between sections" {
   body = "\n" + "on\n".repeat(8) + "\{lost B} to\n\{A: Acre | C: Tyre}"
-  page = render(markup.parse("@copy A\n@copy B\n@copy C\n" + body), 0)
+  page = render(markup.parse("@copy A\n@copy B\n@copy C\n" + body), 0, LineRange.all(10))
   expect page.starts_with("A  (base)\nB\nC\n\n 1  on\n")
   expect page.ends_with(
     "\n 9  to\n10  Acre\n\nNotes\n9–10  to Acre] lac. B\n10    Acre] Tyre C; lac. B\n"

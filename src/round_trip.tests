@@ -1,5 +1,6 @@
 // Checks both commands against made-up texts, in which each copy's wording is known.
 import ./draft { Draft, Manuscript, Part, Phrase, Step, Word, letters }
+import ./line_range { LineRange }
 import ./markup
 import ./reader { Page, StretchNote, outline }
 import ./report
@@ -7,7 +8,8 @@ import ./report
 type SlipSize = Int where 0 <= it <= 3
 
 fn edition_of(drafted: Draft, base: Size) -> Page {
-  Page(report.render(markup.parse(drafted.text), base))
+  collated = markup.parse(drafted.text)
+  Page(report.render(collated, base, LineRange.all(collated.lines.size)))
 }
 
 fn in_order(notes: [StretchNote]) -> List<StretchNote> {
@@ -118,6 +120,6 @@ test "a text with a slip in it is read or refused, and never crashes" (
   collated = markup.parse(damaged.map(c => "{c}").join("")) catch _ { return }
   for index in 0..collated.manuscripts.size {
     _ = collated.recover(index)
-    _ = report.render(collated, index)
+    _ = report.render(collated, index, LineRange.all(collated.lines.size))
   }
 }
