@@ -44,3 +44,13 @@ for separator in '\n' ' '; do
   expect_count $repeats '] om. E (whole stretch)'
   expect_count $repeats '] the C; om. ADEFGHIJKLMNOPQRSTUVWXYZ'
 done
+
+# An extract from the far end has the note that began on line 1, and one of every line is the edition.
+write_text '\n' '{only B C E}' '{end only} Amen.'
+"$PROGRAM" edition A text --lines $((repeats - 9))-$repeats > out
+expect_count 10 '  ⟨we left the port with a fleet in May.⟩'
+expect_count 10 '] om. E (whole stretch)'
+expect_count 1 "1–$repeats  we … May.] om. AD"
+"$PROGRAM" edition A text > whole
+"$PROGRAM" edition A text --lines 1-99999999999999999999 > out
+cmp whole out
