@@ -5,6 +5,8 @@ pub data LineRange { from: Size, to: Size } where from <= to
 
 pub fn LineRange.all(line_count: Size) -> LineRange { LineRange { from: 0, to: line_count } }
 
+pub spec fn LineRange.has(self, line: Int) -> Bool { @from <= line < @to }
+
 pub LineRange is Shown {
   fn text(self) -> Text { "{@from + 1}-{@to}" }
 }
@@ -23,5 +25,13 @@ pub LineRange is FromText {
 
 // Stops the range at an edition's last line. Returns none if it begins past that.
 pub fn LineRange.within(self, line_count: Size) -> LineRange? {
+  claim (result is none) == (line_count <= @from)
+  claim if result is some(shown) {
+    every line: Int { shown.has(line) == (@has(line) and line < line_count) }
+  }
+
+  // Asking for all the lines is the same as giving no range.
+  claim if @from == 0 and 0 < line_count <= @to { result == LineRange.all(line_count) }
+
   if @from < line_count { LineRange { from: @from, to: min(@to, line_count) } } else { none }
 }

@@ -91,6 +91,12 @@ pub spec fn Locator.has(self, span: Span) -> Bool {
       or (span.from < @line_starts[span.first_line + 1] and @line_starts[span.last_line] < span.to))
 }
 
+pub proof fn Locator.lines_enclose(self, made: Edition, outer: Span, inner: Span) {
+  require @is_of(made) and @has(outer) and @has(inner)
+  require outer.from <= inner.from < inner.to <= outer.to
+  claim outer.first_line <= inner.first_line <= outer.last_line
+}
+
 pub fn Locator.new(made: Edition) -> Locator {
   claim result.is_of(made)
 

@@ -63,7 +63,7 @@ spec fn Note.is_true(self, sites: [Site], base: Size, located: Locator) -> Bool 
 
 // Returns the notes in the order of the text. Of those that begin together, losses come first, then
 // stretches, then disagreements.
-pub fn gather(collated: Collation, made: Edition, located: Locator) -> List<Note> {
+fn gather(collated: Collation, made: Edition, located: Locator) -> List<Note> {
   proved require made.is_of(collated) and located.is_of(made)
   spec passages = list_sites(collated, made, located)
 

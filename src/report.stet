@@ -57,7 +57,7 @@ fn list_of_notes(collated: Collation, made: Edition, shown: LineRange) -> Text {
 
   located = Locator(made)
   letters = collated.letters()
-  gathered = notes.on_lines(notes.gather(collated, made, located), shown)
+  gathered = notes.on_lines(collated, made, located, shown)
   width = gathered.map(note => note.span.line_numbers().char_count()).max() else return ""
   var output = "Notes\n"
   for note in gathered {

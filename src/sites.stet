@@ -78,9 +78,17 @@ spec fn Site.has_true_lender(self, base: Size, text: [Token]) -> Bool {
   @agrees(base, text) or every reading in @readings { reading is :absent(_) }
 }
 
+// Whether anything that's printed for it is some copy's words, or the gap where they're all lost.
+spec fn Site.invents_nothing(self) -> Bool {
+  @span.from == @span.to
+    or any reading in @readings { reading is :reads(wording) and wording.value.size > 0 }
+    or every reading in @readings { reading is :absent(:lost) }
+}
+
 spec fn Site.is_true(self, base: Size, located: Locator) -> Bool {
   located.has(@span)
     and located.has(@disputed())
+    and @invents_nothing()
     and @has_true_lender(base, located.tokens)
     and @has_true_dispute(located.tokens)
 }
