@@ -4,7 +4,7 @@ Reads one text in which the differences among several handwritten copies are mar
 copy's wording, or prints an edition based on one copy, with line-numbered notes on the others.
 
     variants recover LETTER FILE
-    variants edition LETTER FILE
+    variants edition LETTER FILE [--lines N-M]
 
 Build it with `stet release -o out/variants`. FILE is UTF-8, and `-` is standard input. The exit code
 is 1 for a mistake in the text, 2 for one in the command or a file that can't be read, and 3 if
@@ -130,6 +130,31 @@ an addition, also lists the omitting copies under `om.`, together with any that 
 words. It comes after the other readings and before `lac.` Of notes that begin together, losses come
 first, then stretches in the order of their first copies, then disagreements.
 
+## Printing just some lines
+`--lines 40-60` prints an *extract* of the edition, from line 40 through line 60, and `--lines 40`
+prints that line alone. `variants edition A examples/voyage.txt --lines 4` prints:
+
+    A  Venice (base)
+    B  Paris
+    C  Oxford, lacks a leaf
+
+    4  and rested there. Then we rode to Cambaluc.
+
+    Notes
+    3–4  At … there.] lac. C
+    4    there] om. B; lac. C
+    4    Cambaluc] Cambaluk B
+
+- The lines have the numbers, words and brackets that they have in the whole edition, so a citation
+  from an extract is good for both. Any line about brackets stays, and so do paragraph breaks between
+  the lines.
+- The notes are those that begin on these lines, even if they end further on, worded and ordered as in
+  the whole edition. One that begins earlier and runs into them is printed too, as `3–4` is above, or a
+  copy that's lost or omitting there could seem to agree. With no notes, there's no heading.
+- A range that runs past the last line stops there. These are mistakes in the command: a range that
+  begins past it or runs backward, a line 0, and anything but `N` or `N-M` in digits.
+- A mistake anywhere in the text is still refused. `recover` doesn't take the option.
+
 ## Limits
 - **Notes have no escapes,** so three rare texts can imitate one:
   - `sea] “x;” B; “y;” C` is also printed if C alone reads `x;” B; “y;`.
@@ -169,6 +194,12 @@ that return:
 - **Locating a note.** A note's first and last words are on the lines that it gives, and notes are in
   the order of their first lines. Given which of a line's words count as the same, just the repeated
   ones are numbered, in order, and no two occurrences get the same number.
+- **Extracts.** Given a range, the lines chosen are just those of it that the edition has, and it's
+  refused just if it begins past them. The notes are just those of the whole edition whose lines
+  overlap the chosen ones, unchanged and in order. Wherever those lines have words that a copy has lost,
+  or omits by a stretch, one of these notes says so. Asking for all the lines chooses the same lines as
+  giving no range, and every note. Reading the range, and printing each line with its own number and
+  words, are only tested.
 
 The proofs about an edition stop before it's printed. So these are only tested: the ⟨ ⟩, the words
 that a note quotes and the numbers put on them, and the wording, order and letters of its remark. So
@@ -183,3 +214,7 @@ say whose every printed word is, and to find just the runs that each copy omits.
 the spacing beside a sign. Square brackets and superscripts in the text are only tested by examples,
 and "Limits" lists the rare notes that they let be read in two ways. A note on a disagreement that names
 both an omitting copy and a lost one takes four copies, so only examples test how it's printed.
+
+Extracts of made-up texts have to match, to the last space, what a separate test cuts out of the whole
+printed edition. A line that's printed alone has to have a note naming each copy whose words there
+differ.
