@@ -166,45 +166,47 @@ prints that line alone. `variants edition A examples/voyage.txt --lines 4` print
   `cité] cité B`.
 
 ## What's proved, and what's tested
-A *passage* is a place with whatever touches it, or the common text between places, marks and line
-ends. A copy is *present* where it's neither lost nor omitting a stretch. These are proved, for calls
-that return:
-- **One reading each.** Given a place's labels and which copies are lost or omitting, the place is
-  accepted just when each present copy has exactly one reading, no other is named, and every reading
-  has a copy. Each present copy is assigned its own. Every passage of any text that's read has one
-  reading for each copy. It's made with "lost" for just the copies that the parser then holds to be
-  lost, and with "omitting" for just the others that an open stretch leaves out. Following the marks
-  through the text, and getting a reading's words from the markup, are only tested.
-- **Recovery.** Given the passages, a recovered copy is exactly its own words in order, with one gap
-  for each run of passages where it's lost, nothing for a stretch that it omits, and with its lines
-  and paragraphs. There's one space between words and signs, except where a sign touches its
-  neighbor. Deciding which signs do is only tested.
+The program first cuts the text into *passages*. A passage is a place with whatever touches it, or the
+common text between places, marks and line ends. A copy is *present* where it's neither lost nor
+omitting a stretch. These rules are proved:
+- **One reading each.** Every passage has one reading for each copy: its words, "lost" or "omitting".
+  Given which copies are lost and which stretches are open, just the right copies get "lost" and
+  "omitting", and a lost copy never gets "omitting". A place's labels are accepted just when they give
+  each present copy exactly one reading, name no other copy, and leave no reading without a copy.
+  Each present copy is then matched with its own label.
+- **Recovery.** A recovered copy is exactly its own words in order, in their lines and paragraphs. It
+  has one gap for each run of passages where it's lost, and nothing for a stretch that it omits.
 - **The edition's text.** Each line has its passages in order, and nothing else. A passage has the
   base's words if the base is present there, or else those of the first copy that is. If none is, it's
   a gap where every copy is lost, and otherwise empty.
-- **Losses and stretches.** Wherever a copy is lost, a note on that loss covers the passage. Wherever
-  it omits a stretch in which another copy has words, a note on that stretch does. A loss's note only
-  covers passages where the copies that it names are lost, and a stretch's only those where they're
-  omitting and not lost. If it names the base, the note's lender has the words that the edition
-  borrowed.
+- **Losses and stretches.** Wherever a copy is lost, a note says so. So does one wherever it omits a
+  stretch in which another copy has words. These notes never call a copy lost where it isn't, or
+  omitting where it's present or lost. If one names the base, its lender has the borrowed words.
 - **Disagreements.** Wherever a present copy differs from the edition, a note covers the passage, and
   names just the copies that differ, are lost or are omitting. Making the change that it gives
-  restores a present copy's own passage, even where omissions were joined. A lost copy is only ever
-  said to be lost, and an omitting one to omit.
+  restores a present copy's own passage, even where several omissions share a note. A lost copy is only
+  ever said to be lost, and an omitting one to omit.
 - **Locating a note.** A note's first and last words are on the lines that it gives, and notes are in
   the order of their first lines. Given which of a line's words count as the same, just the repeated
-  ones are numbered, in order, and no two occurrences get the same number.
-- **Extracts.** Given a range, the lines chosen are just those of it that the edition has, and it's
-  refused just if it begins past them. The notes are just those of the whole edition whose lines
-  overlap the chosen ones, unchanged and in order. Wherever those lines have words that a copy has lost,
-  or omits by a stretch, one of these notes says so. Asking for all the lines chooses the same lines as
-  giving no range, and every note. Reading the range, and printing each line with its own number and
-  words, are only tested.
+  ones are numbered, in order, and no two occurrences get the same number. That an addition at the
+  start or end of a line is noted on that line, and not on a neighboring one, is only tested.
+- **Extracts.** The lines chosen are just those of the range that the edition has, and a well-written
+  range is refused just if it begins past them. The notes are just those of the whole edition whose
+  lines overlap the chosen ones, unchanged and in order. Wherever those lines have words that a copy has
+  lost, or omits by a stretch, one of these notes says so. Asking for all the lines chooses every line
+  and every note.
 
-The proofs about an edition stop before it's printed. So these are only tested: the ⟨ ⟩, the words
-that a note quotes and the numbers put on them, and the wording, order and letters of its remark. So
-are reading the markup, telling words apart, keeping notes few and short, giving each just once, the
-order of notes that begin together, the command line, and that nothing crashes.
+The proofs leave out how the text is read, and how an edition or an extract is printed. So these are
+only tested:
+- **Reading:** the command line and its range, following the marks through the text, and getting each
+  reading's words from the markup.
+- **Words:** where each begins and ends, which count as the same, and which signs close up to their
+  neighbors. Occurrence numbers and a copy's spacing depend on these, and REVIEWS.md has texts for which
+  they go wrong.
+- **Printing:** each line's number and words, the ⟨ ⟩, and all of a note as it's written out: its line
+  numbers, the words that it quotes, the numbers on them, its readings and its letters.
+- **The rest:** keeping notes few and short, giving each just once, the order of notes that begin
+  together, and that the program finishes without crashing.
 
 The tests make up texts of three copies, with commas, semicolons, quotation marks, hyphens,
 apostrophes, carets, dots, angle brackets, places inside words, places that touch, losses, overlapping
