@@ -65,3 +65,72 @@ I saw each of these. They're documented or arguable, so I don't count them as bu
 - **A lender's loss with no text splits the base's stretch,** though the lender is the same on both
   sides. With four copies, `We {omits A D} saw two {lost B} {resumes B} green hills {rejoins A D} there.`
   gives the base A two notes, each `text from B`, and D a third for the same run. Each is true.
+
+## 2027-01-08, of 6a310d4
+A second look at the same code, so bugs 1 to 3 are still open. There are two more, again with signs in
+or beside a word.
+
+### What I tried
+- 4,000 random four-copy texts with escapes, digits, brackets, combining and invisible marks, and
+  Hebrew, Chinese and private-use letters. Each recovered copy had just its own characters, spaces
+  aside, and each edition had its base's lines. Other kinds of line end and space changed nothing.
+- 20,000 random jumbles of markup, and both examples cut short at every character. None crashed.
+- 30,000 tiny texts with one place, looking for two that print the same edition though the other
+  copy's words or signs differ. There were none.
+- Input and output that stall for two minutes, a named pipe, closed streams, UTF-16, odd file names,
+  misplaced options, and a mistake's line and column under each kind of line end. All were right.
+- 150 copies of 10,000 lines, which take about a second and 320 MB.
+- By hand: abbreviations, dashes, numbers, marks beside punctuation, and spaces and comments in a place.
+
+### Bugs
+Each text below follows the lines `@copy A` and `@copy B`.
+
+**4. A letter of an abbreviation is counted as a word, so a note points at the wrong word.** The harm is
+that of bug 2, but plain keyboard text is enough. NOTES.md says that occurrences are of whole words. It
+doesn't mention full stops, but no reader would count the "i" of "i.e." as the word "I". These are the
+notes of `edition A`:
+
+| Text | Right | Printed |
+|-|-|-|
+| `In A.D. 1271 {A: a \| B: one} man rode a mile.` | `a¹] one B` | `a²] one B` |
+| `The Khan, i.e. the king, said {A: I \| B: we} might go as I wished.` | `I¹] we B` | `I²] we B` |
+
+So a reader takes B to say "rode one mile" and "as we wished".
+
+**5. A sign before an omitted word doesn't always close up.** This is minor, since no word is wrong.
+NOTES.md says that punctuation that touched an omitted word "closes up to the word beyond it, unless that
+could make one word of two". This is `recover B`:
+
+| Text | Right | Printed |
+|-|-|-|
+| `We came to Acre—{A: that \| B:} great port.` | `Acre—great port.` | `Acre— great port.` |
+| `He said—“{A: Now \| B:} go home.”` | `said—“go home.”` | `said—“ go home.”` |
+| `He said “{A: Now \| B:}{A: , \| B:} go home.”` | `said “go home.”` | `said “ go home.”` |
+
+The same signs do close up in `Acre {A: then | B:}—a` and `said “{A: Now, | B:} go`. The notes suffer too.
+For these plain omissions, `edition A` has no `om.`, but prints `Acre—that] Acre— B`,
+`said—“Now] said—“ B` and `“Now,] ““” B`.
+
+**Bugs 1 and 2 also happen with some hyphens,** though NOTES.md says that the kind doesn't matter. I saw
+it with the double hyphen `⸗` of old manuscripts, the Hebrew one (U+05BE) and the full-width one (U+FF0D).
+- `We took the {A: sea | B:}⸗road.` should give B `the ⸗road`, and gives `the⸗road`.
+- `By the sea⸗road the {A: sea | B: lake} meets the sea.` should give `sea¹] lake B`, and gives `sea²]`.
+
+### For the owner to decide
+I saw each of these. They're documented or arguable, so I don't count them as bugs.
+- **A space at the edge of a reading is dropped, and a disagreement can go with it.**
+  `We came {A: in | B: in }to Acre.` gives both copies `into`, with no note or warning. Likewise
+  `Acre{A: , | B: and} Tyre` gives B `Acreand`. Whole words work, as in `{A: into | B: in to}`.
+- **Closing up can make a different number.** `In 1271 {A: 10 | B:}–12 ships sailed.` gives B
+  `In 1271–12 ships`. With a hyphen for the dash, the space is kept.
+- **A stretch can't end cleanly just before a full stop.** `to Acre {omits B} and rested{rejoins B}.` is
+  refused. `… rested {rejoins B}.` is accepted, but gives A `rested .` and B `Acre .`
+- **A forgotten `{resumes C}` drops the rest of C,** with no warning, unless a later place names C. Take
+  it out of examples/voyage.txt to see. Nothing tells that from a copy whose end is lost.
+- **`#` goes by its position alone.** `{lost B} # leaf 12 is missing` puts the remark in the edition as
+  the base's words. A reading that's wrapped so that a line begins `#3 and` loses that line.
+- **Angle brackets that only look like ⟨ ⟩ don't bring on ⟪ ⟫.** With U+2329 and U+232A, or U+3008 and
+  U+3009, around `came`, `We 〈came〉 to {lost A} Acre` prints `We 〈came〉 to ⟨Acre⟩`, so the base's own word
+  looks borrowed.
+- **A ligature hides a repeat.** `The ﬁrst day the {A: first | B: last} man came.`, whose first "fi" is
+  U+FB01 as in text pasted from a PDF, gives `first] last B` with no number.
