@@ -1,10 +1,7 @@
 # Notes
 
 ## Open questions about the spec
-- **Should an extract leave out a note that begins before its first line and runs into it?** The
-  ticket for `--lines` asks for the notes that begin on its lines. But such a note may be all that says
-  that a copy is lost there, or omits those words, and without it the copy would seem to agree. That
-  would break rules 2, 4 and 7, so it's printed too.
+None.
 
 ## Rules that must always hold
 1. Every copy has exactly one reading at each place where it survives. A text that gives it none,
@@ -72,6 +69,7 @@
   `are {omits V} {*: | R: very} {rejoins V}` gives `are ^] om. V (whole stretch)`, with no lender.
 - Where all the copies that have a stretch are lost, and the rest omit it, the edition has no gap
   sign. A `lac.` note marks the point.
+- An extract keeps a note that begins before its first line and runs into it.
 - A range that's badly written is reported before the text is read. One that begins past the last line
   is reported after any mistake in the text or the copy's letter. A text with no lines has no range.
 - A range's numbers may have leading zeros, and any number of digits. Giving `--lines` twice is a
