@@ -35,6 +35,27 @@ test "a word that begins or ends in brackets is quoted whole" {
   expect notes_on(`{*: (con)tra | B: (ex)tra}`) == ["1 (con)tra] (ex)tra B"]
 }
 
+test "a piece of a word isn't an occurrence" {
+  expect notes_on(`In A.D. 1271 {*: a | B: one} man rode a mile.`) == ["1 a¹] one B"]
+  expect notes_on(`The Khan, i.e. the king, said {*: I | B: we} might go as I wished.`)
+    == ["1 I¹] we B"]
+  expect notes_on(`From San‘a {*: a | B: one} man rode a mile.`) == ["1 a¹] one B"]
+  expect notes_on(`⟨T⟩he king said {*: he | B: she} would go as he wished.`) == ["1 he¹] she B"]
+  expect notes_on(`<T>he king said {*: he | B: she} would go.`) == ["1 he] she B"]
+  road = each("sea-[r]oad", "sea⸗road")
+  expect notes_on("By the {road} the \{*: sea | B: lake} meets the sea.") == ["1 sea¹] lake B"]
+}
+
+test "a word is the same with any apostrophe inside it" {
+  expect notes_on("We saw the king\u{2bc}s men and the \{*: king's | B: queen's} horse.")
+    == ["1 king's²] queen's B"]
+}
+
+test "a word with a sign inside it is quoted whole" {
+  expect notes_on(`We saw the {*: Ka‘ba | B: Ka‘bah} there.`) == ["1 Ka‘ba] Ka‘bah B"]
+  expect notes_on(`{*: k[ing]'s | B: k[ing]'z}`) == ["1 k[ing]'s] “k[ing]'z” B"]
+}
+
 test "an occurrence is counted in the line that's printed" {
   body = `{A: the | *: a} king and {*: the | C: his} queen`
   expect notes_on(body, base: 0) == ["1 the¹] a BCD", "1 the²] his C"]
