@@ -36,6 +36,12 @@ test "closing up never makes one word of two" {
   expect recovered(`day 5 {*: 1 | B:},000 men`)[1] == "day 5 ,000 men"
 }
 
+test "a word that begins with a sign keeps the space before it" {
+  expect recovered(`We rode to {*: al- | B:}‘Aqaba.`)[1] == "We rode to ‘Aqaba."
+  expect recovered(`We found the {*: h | B:}⟨o⟩stel.`)[1] == "We found the ⟨o⟩stel."
+  expect recovered(`We took the {*: sea | B:}⸗road.`)[1] == "We took the ⸗road."
+}
+
 test "lines and paragraphs are kept, but not comments or lines that a copy omits" {
   body = "one\r\n# a comment\n  two\t too \n\n\n\{*: three | B:}\nfour"
   expect recovered(body)[0] == "one\ntwo too\n\nthree\nfour"
