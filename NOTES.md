@@ -18,6 +18,8 @@ None.
 8. A line has the same number and words however it's asked for, so a citation from an extract is good
    for the whole edition.
 9. Asking for all the lines prints just the whole edition.
+10. A note counts and quotes whole words, whatever apostrophes, hyphens, brackets or full stops are
+    inside them.
 
 ## Other rules
 - Where the base is lost or omits a stretch, an edition borrows the words of the first copy that's
@@ -37,7 +39,8 @@ None.
 - Copies' letters may be in any alphabet, and `a` isn't `A`. Letters before a colon are a place's
   label even if they spell a stretch's mark, as in `{only: …}`.
 - Inside a place, copies' letters before a colon are refused as a forgotten `|`, unless they only end
-  a longer word. A capital after a small letter, as in `MayB:`, doesn't count as ending one.
+  a longer word. A capital after a small letter, as in `MayB:`, doesn't count as ending one. Nor do
+  letters after a full stop, an angle bracket, ‘, ⸗, U+05BE or U+FF0D, as in `left.B:`.
 - Readings are compared exactly, so case, spelling and punctuation all make a disagreement. A run of
   spaces is one space, and so is a line break inside braces.
 - Every kind of space, even a no-break one, is read and printed as a plain space. Unicode's line and
@@ -51,8 +54,14 @@ None.
 - Occurrences are of whole words. An apostrophe or a hyphen inside a word is part of it, so "sea's"
   and "sea-road" aren't occurrences of "sea". It doesn't matter which kind of apostrophe or hyphen
   was typed, or whether the word has a mark that can't be seen, such as a soft hyphen.
+- Inside a word, the apostrophes are ' ’ ‘ and U+02BC, and the hyphens are - ⸗ U+2010, U+2011, U+05BE
+  and U+FF0D. One of each may stand together, as in "al-‘Aqaba", but two hyphens are a dash. U+02BC is
+  a letter too, so it stays with a word even at its edge.
 - Brackets around part of a word belong to it, so "th[e]" is quoted whole, and isn't an occurrence of
-  "the".
+  "the". They're ( ), [ ], ⟨ ⟩ and < >, and they don't break a word at a hyphen or an apostrophe, as in
+  "k[ing]'s" and "[sea]-road". One inside a word needs no partner there, as in "th[e ki]ng".
+- A full stop directly between two letters is part of the word, and so is a full stop or a comma
+  between two digits. The last full stop of "A.D." isn't.
 - A note leaves out the words with which all of a place's readings begin or end, except one beside
   disputed punctuation. It quotes at most two of the edition's words.
 - Places that touch share a note. So do neighboring places that the same copies omit, unless a copy

@@ -162,6 +162,8 @@ prints that line alone. `variants edition A examples/voyage.txt --lines 4` print
   - `“m²”]` is either the word `m²` or a second `m` in quotation marks, if a line has both.
 - **A long place has one note,** and so do places with no space between them. So in a script without
   spaces, all the places of a line share one long note.
+- **A full stop directly between two letters is part of the word,** as in `A.D.` So a mistyped
+  `left.The` is one word, and isn't counted as an occurrence of "left" or "the".
 - **Characters are compared as typed.** An `é` typed as one character and as two gives
   `cité] cité B`.
 

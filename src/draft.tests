@@ -163,10 +163,7 @@ fn Part.omits_word(self, copies: [Size], present: [Size]) -> Bool {
 }
 
 // Whether the text would run on from a word before it, if there were no space between them.
-fn continues_word(text: Str) -> Bool {
-  rest = text.strip_prefix("-") else text.strip_prefix("'") else text
-  has_word(rest.first_bytes(1))
-}
+fn continues_word(text: Str) -> Bool { reader.pieces("x{text}")[0].text != "x" }
 
 fn wording_of(parts: [Part], index: Size, present: [Size]) -> Text {
   texts = List.filled_by(3, other => parts.map(part => part.text(other)).join(""))

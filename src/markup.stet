@@ -7,6 +7,8 @@ import ./labels { Label }
 import ./stretches { Stretches }
 import ./tokens { Token }
 
+const max_char_bytes = 4
+
 const blanks = ascii_set(" ")
 const whitespace = ascii_set(" \n")
 const ends_plain_text = ascii_set(" \n\{}")
@@ -354,11 +356,19 @@ fn Parser.refuse_label(self, reading_start: Size) {
   // A capital after a small letter, as in "MayB", begins a word of its own.
   (_, small_letters) = unicode.split_suffix_where(before, unicode.is_lower)
   starts_word = unicode.is_upper(first) and not small_letters.is_empty()
-  if tokens.could_be_continued(before) and not starts_word { return }
+  if ends_inside_word(before) and not starts_word { return }
   fail @scanner.error_at(
     reading_start + before.size,
     `expected | before this reading; for a colon in the text, write \:`,
   )
+}
+
+// Whether a letter after this text would surely be the end of a longer word, as after "king'". A
+// word may hold more signs than these, but "May.B:" and "⟨May⟩B:" are likelier to lack a |.
+fn ends_inside_word(text: Str) -> Bool {
+  var ending = tokens.visible_chars(text.last_bytes(2 * max_char_bytes))
+  if ending.last() is some(sign) and "'’-\u{2010}\u{2011}·()[]".chars.has(sign) { _ = ending.pop() }
+  ending.last() is some(c) and tokens.is_word_char(c)
 }
 
 fn Parser.is_all_lost(self) -> Bool { @lost.size == @collation.manuscripts.size }

@@ -118,6 +118,11 @@ test "a forgotten | is noticed after a sign, and with a space before the colon" 
     == `4:9: expected | before this reading; for a colon in the text, write \:`
 }
 
+test "a forgotten | is noticed after a full stop or an angle bracket" {
+  expect mistake_in(header + each(`{*: left.B: went}`, `{*: ⟨May⟩B: June}`, `{*: <May>B: June}`))
+    == `4:10: expected | before this reading; for a colon in the text, write \:`
+}
+
 test "no label that's accepted after a | is taken for words when the | is mistyped" {
   first = "\{*: " + each("May", "May ", "May,", "“May”", "", "May\n")
   second = each("B", "BC", "B C", "B,C") + each("", " ", "\t", ",") + each(":}", ": June}")

@@ -28,9 +28,30 @@ pub type Page {
 
 fn is_letter(c: Char) -> Bool { c is 'a'..='z' | 'A'..='Z' }
 
+// Whether this is a letter, or among signs that link two letters.
+fn is_inside_word(chars: [Char], at: Int) -> Bool {
+  if is_letter(chars[at]) { return true }
+  before = chars[..at].find_last_where(is_letter) else return false
+  after = chars[at..].find_where(is_letter) else return false
+  signs = chars[before + 1..at + after].map(c => "{c}").join("")
+  signs == "." or signs.replace("⟨", "").replace("⟩", "") is "" | "-" | "'" | "-'" | "'-"
+}
+
+// A bracket at a word's edge is in it if its partner is inside.
 fn is_in_word(chars: [Char], at: Size) -> Bool {
-  if chars[at] is not '-' | '\'' { return is_letter(chars[at]) }
-  0 < at < chars.size - 1 and is_letter(chars[at - 1]) and is_letter(chars[at + 1])
+  if is_inside_word(chars, at) { return true }
+  if chars[at] is not '⟨' | '⟩' { return false }
+  step = if chars[at] == '⟨' { 1 } else { -1 }
+  var other: Int = at + step, depth = 1
+  while depth > 0 and 0 <= other < chars.size and is_inside_word(chars, other) {
+    if chars[other] is '⟨' | '⟩' {
+      depth += if chars[other] == chars[at] { 1 } else { -1 }
+    }
+
+    other += step
+  }
+
+  depth == 0
 }
 
 // Only an edition's lines have `brackets`, which are the two around borrowed words.

@@ -1,7 +1,9 @@
 // Splits wording into words and punctuation, and puts it together again.
 import unicode
 
-const max_char_bytes = 4
+// Each bracket's partner is at the same position in the other list.
+const opening_brackets: List<Char> = "([⟨<".char_list()
+const closing_brackets: List<Char> = ")]⟩>".char_list()
 
 // Punctuation remembers which neighbors it touched, so that it's spaced properly whichever words a
 // copy has beside it.
@@ -17,66 +19,130 @@ pub fn Token.is_word(self) -> Bool { @kind is :word }
 pub fn has_word(tokens: [Token]) -> Bool { tokens.any(token => token.is_word()) }
 
 // Two tokens with the same key are, to a reader, occurrences of the same word.
-pub fn Token.key(self) -> Text { unicode.fold_simple(unicode.nfc(as_seen(@text))) }
+pub fn Token.key(self) -> Text { unicode.fold_simple(unicode.nfc(@as_seen())) }
 
 // Leaves out what can't be seen, such as a soft hyphen, and has one kind of apostrophe and hyphen.
-fn as_seen(text: Str) -> Text {
+// Outside a word, that goes only for the kinds that look alike.
+fn Token.as_seen(self) -> Text {
   var seen = ""
-  for c in text.chars {
-    match c {
-      '’' => seen.push('\'')
-      '\u{2010}' | '\u{2011}' => seen.push('-')
-      else => if not unicode.is_default_ignorable(c) { seen.push_char(c) }
-    }
+  for c in @text.chars {
+    if unicode.is_default_ignorable(c) { continue }
+    seen.push_char(if @is_word() or c is '’' | '\u{2010}' | '\u{2011}' { plain(c) } else { c })
   }
 
   seen
 }
 
-// Defined by what it leaves out, so that accents and a font's private signs count as letters.
-fn is_word_char(c: Char) -> Bool { not c.is_space() and not unicode.is_punctuation_or_symbol(c) }
-
-// Punctuation belongs to a word when it's inside one, as in "king's", "d(omi)ni" and "1,000".
-fn is_in_word(chars: [Char], at: Size) -> Bool {
-  if is_word_char(chars[at]) or brackets_part_of_word(chars, at) { return true }
-  before = chars.get(at - 1) else return false
-  after = chars.get(at + 1) else return false
-  match chars[at] {
-    '\'' | '-' | '·' | '(' | ')' | '[' | ']' => is_word_char(before) and is_word_char(after)
-    ',' | '.' => before.is_digit() and after.is_digit()
-    else => false
+// What a character stands for inside a word.
+fn plain(c: Char) -> Char {
+  match c {
+    '’' | '‘' | '\u{2bc}' => '\''
+    '\u{2010}' | '\u{2011}' | '⸗' | '\u{5be}' | '\u{ff0d}' => '-'
+    else => c
   }
 }
 
-// Whether this is a bracket whose partner is inside the word, as in "dom(inus)" and "[t]he".
-fn brackets_part_of_word(chars: [Char], at: Size) -> Bool {
-  (partner, step): (Char, Int) = match chars[at] {
-    '(' => (')', 1)
-    '[' => (']', 1)
-    ')' => ('(', -1)
-    ']' => ('[', -1)
-    else => return false
+// Defined by what it leaves out, so that accents and a font's private signs count as letters.
+pub fn is_word_char(c: Char) -> Bool {
+  not c.is_space() and not unicode.is_punctuation_or_symbol(c)
+}
+
+// Unicode calls one of the apostrophes a letter.
+fn is_letter(c: Char) -> Bool {
+  is_word_char(c)
+    and plain(c) != '\''
+    and unicode.category(c) is not :decimal_number | :letter_number | :other_number
+}
+
+fn is_bracket(c: Char) -> Bool { opening_brackets.has(c) or closing_brackets.has(c) }
+
+pub fn visible_chars(text: Str) -> List<Char> {
+  text.chars.filter(c => not unicode.is_default_ignorable(c))
+}
+
+// Whether the signs between two letters or digits are inside a word, as in "k[ing]'s", "al-‘Aqaba",
+// "i.e" and "1,000".
+fn are_inside_word(before: Char, signs: [Char], after: Char) -> Bool {
+  is_in_number = before.is_digit() and after.is_digit()
+  match signs {
+    [] => true
+    [','] => is_in_number
+    ['.'] => is_in_number or (is_letter(before) and is_letter(after))
+    else => signs.filter(c => not is_bracket(c)).map(plain) is []
+      | ['\'' | '-' | '·']
+      | ['-', '\'']
+      | ['\'', '-']
+  }
+}
+
+// Where a word stands among some characters.
+data Extent { from: Size, to: Size }
+
+// Finds each word, from its first letter or digit to its last.
+fn find_words(chars: [Char]) -> List<Extent> {
+  var words = List<Extent>()
+  for at, c in chars {
+    if not is_word_char(c) { continue }
+    if words.last()?.to is some(end) and are_inside_word(chars[end - 1], chars[end..at], c) {
+      words[words.size - 1].to = at + 1
+    } else {
+      words.push(Extent { from: at, to: at + 1 })
+    }
   }
 
-  var other = at + step
-  while chars.get(other) is some(c) and is_word_char(c) { other += step }
-  other != at + step
-    and chars.get(other) == partner
-    and chars.get(other + step) is some(beyond)
-    and is_word_char(beyond)
+  words
+}
+
+// Returns whether each character is part of a word. A bracket at a word's edge is if its partner is
+// inside the word, as in "dom(inus)" and "[t]he".
+fn mark_words(chars: [Char]) -> List<Bool> {
+  words = find_words(chars)
+  var is_in_word = List.filled(chars.size, false), earliest: Size = 0
+  for index, word in words {
+    // `earliest` and `latest` leave a sign between each two words, to keep them apart.
+    latest = if words.get(index + 1) is some(next) { next.from - 1 } else { chars.size }
+    inside = chars[word.from..word.to]
+    var from = word.from, to = word.to
+    if inside.any(is_bracket) {
+      before = chars[earliest..from].reversed()
+      from -= reach(inside.reversed(), before, closing_brackets, opening_brackets)
+      to += reach(inside, chars[to..latest], opening_brackets, closing_brackets)
+    }
+
+    for at in from..to { is_in_word[at] = true }
+    earliest = to + 1
+  }
+
+  is_in_word
+}
+
+// Returns how many of the signs after a word it takes in to close its own brackets.
+fn reach(word: [Char], signs: [Char], openers: [Char], closers: [Char]) -> Size {
+  var awaited = List<Char>(), size: Size = 0
+  for c in word {
+    if openers.find(c) is some(kind) {
+      awaited.push(closers[kind])
+    } else if awaited.last() == c {
+      _ = awaited.pop()
+    }
+  }
+
+  for at, c in signs {
+    if awaited.last() == c {
+      _ = awaited.pop()
+      size = at + 1
+    } else if plain(c) is not '\'' | '-' {
+      break
+    }
+  }
+
+  size
 }
 
 // Whether the wording could run on from a word or a number that it touched, as "-road" and ",000"
 // would.
 pub fn could_continue_word(wording: Str) -> Bool {
-  chars = "0{as_seen(wording)}".char_list()
-  chars.size > 1 and is_in_word(chars, 1)
-}
-
-// Whether a letter that touched the wording would run on from its last word, as after "king'".
-pub fn could_be_continued(wording: Str) -> Bool {
-  chars = "{as_seen(wording.last_bytes(2 * max_char_bytes))}x".char_list()
-  chars.size > 1 and is_in_word(chars, chars.size - 2)
+  mark_words(visible_chars("0{wording}")).get(1) == true
 }
 
 // The only separator in `wording` is the plain space.
@@ -86,13 +152,13 @@ pub fn split(wording: Str) -> List<Token> { wording.words().list().flat_map(spli
 fn split_unspaced(text: Str) -> List<Token> {
   (unseen_start, rest) = unicode.split_prefix_where(text, unicode.is_default_ignorable)
   if rest.is_empty() { return [Token { text, kind: :punctuation(false, false) }] }
-  seen = as_seen(rest).char_list()
+  is_in_word = mark_words(visible_chars(rest))
   var tokens = List<Token>(), at: Size = 0
   for c in rest.chars {
     is_seen = not unicode.is_default_ignorable(c)
-    if is_seen and not is_in_word(seen, at) {
-      tokens.push(Token { text: "{c}", kind: :punctuation(at > 0, at + 1 < seen.size) })
-    } else if is_seen and (at == 0 or not is_in_word(seen, at - 1)) {
+    if is_seen and not is_in_word[at] {
+      tokens.push(Token { text: "{c}", kind: :punctuation(at > 0, at + 1 < is_in_word.size) })
+    } else if is_seen and (at == 0 or not is_in_word[at - 1]) {
       tokens.push(Token { text: "{c}" })
     } else {
       tokens[tokens.size - 1].text.push_char(c)

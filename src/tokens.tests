@@ -17,7 +17,7 @@ test "so are a curly apostrophe, a raised dot, square brackets and a decimal poi
 }
 
 test "brackets around any part of a word belong to it, and those around all of it don't" {
-  (open, close) = each(("(", ")"), ("[", "]"))
+  (open, close) = each(("(", ")"), ("[", "]"), ("⟨", "⟩"), ("<", ">"))
   word = "domini"
   from = each(0..word.size)
   to = each(from + 1..=word.size)
@@ -25,6 +25,26 @@ test "brackets around any part of a word belong to it, and those around all of i
   expected = if to - from == word.size { "{open}/{word}/{close}" } else { expanded }
   expect pieces(expanded) == expected
   expect pieces("{open}{expanded}{close},") == "{open}/{expected}/{close}/,"
+}
+
+test "a bracket belongs to a word even if its partner is in the next, or past an apostrophe" {
+  expect pieces("th⟨e ki⟩ng [the king]'s") == "th⟨e/ki⟩ng/[/the/king]'s"
+  expect pieces("⟨‘A⟩qaba king[s’] (‘sea’)") == "⟨‘A⟩qaba/king[s’]/(/‘/sea/’/)"
+}
+
+test "a full stop is part of a word only directly between two letters, or two digits" {
+  expect pieces("A.D. left.The") == "A.D/./left.The"
+  expect pieces("p.5 5.The m².The so...on go.’The go.\u{2bc}")
+    == "p/./5/5/./The/m²/./The/so/./././on/go/./’/The/go/./\u{2bc}"
+}
+
+test "two hyphens are a dash, and part the words beside them" {
+  expect pieces("sea--road") == "sea/-/-/road"
+  expect pieces("se[a-][-r]oad") == "se[a-]/[/-/r]oad"
+}
+
+test "outside a word, signs that look different aren't counted together" {
+  expect split("‘ ’ ' ⸗ \u{2010} -").map(token => token.key()) == ["‘", "'", "'", "⸗", "-", "-"]
 }
 
 test "case, and how an accent was typed, don't make a different word" {
@@ -39,6 +59,10 @@ table Keystroke | text: Str {
   comma         | ","
   hyphen        | "-"
   quote         | "“"
+  apostrophe    | "‘"
+  full_stop     | "."
+  open          | "⟨"
+  close         | "⟩"
   soft_hyphen   | "\u{ad}"
 }
 
