@@ -20,6 +20,7 @@ None.
 9. Asking for all the lines prints just the whole edition.
 10. A note counts and quotes whole words, whatever apostrophes, hyphens, brackets or full stops are
     inside them.
+11. Closing up never makes one word of two.
 
 ## Other rules
 - Where the base is lost or omits a stretch, an edition borrows the words of the first copy that's

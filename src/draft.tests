@@ -29,6 +29,8 @@ pub table Word  | text: Str {
   dots          | "…"
   open_angle    | "⟨sea"
   close_angle   | "the⟩"
+  angled_start  | "⟨s⟩ea"
+  full_stop     | "."
   asterisks     | "***"
 }
 

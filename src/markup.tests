@@ -40,6 +40,7 @@ test "a word that begins with a sign keeps the space before it" {
   expect recovered(`We rode to {*: al- | B:}‘Aqaba.`)[1] == "We rode to ‘Aqaba."
   expect recovered(`We found the {*: h | B:}⟨o⟩stel.`)[1] == "We found the ⟨o⟩stel."
   expect recovered(`We took the {*: sea | B:}⸗road.`)[1] == "We took the ⸗road."
+  expect recovered(`We left {*: Acre | B:}.The end`)[1] == "We left .The end"
 }
 
 test "lines and paragraphs are kept, but not comments or lines that a copy omits" {

@@ -142,8 +142,10 @@ fn reach(word: [Char], signs: [Char], openers: [Char], closers: [Char]) -> Size 
 // Whether the wording could run on from a word or a number that it touched, as "-road" and ",000"
 // would.
 pub fn could_continue_word(wording: Str) -> Bool {
-  mark_words(visible_chars("0{wording}")).get(1) == true
+  ["x", "0"].any(neighbor => count_words("{neighbor}{wording}") < count_words(wording) + 1)
 }
+
+fn count_words(text: Str) -> Size { find_words(visible_chars(text)).size }
 
 // The only separator in `wording` is the plain space.
 pub fn split(wording: Str) -> List<Token> { wording.words().list().flat_map(split_unspaced) }
