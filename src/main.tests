@@ -250,6 +250,57 @@ test "a mistake in a stretch is reported at its place, or at its opening mark" w
   })
 }
 
+const bazaar = """
+  @copy A
+  @copy B
+  We bought salt \{omits B} and silk\{rejoins B}, and left.
+  We came to Acre \{only A} that night \{end only}.
+  He said “Rest \{lost B} two days\{resumes B}.” We did.
+
+  """
+
+test "punctuation after a mark closes up to borrowed words" with scenarios {
+  expected = """
+    A
+    B  (base)
+
+    1  We bought salt ⟨and silk⟩, and left.
+    2  We came to Acre ⟨that night⟩.
+    3  He said “Rest ⟨two days⟩.” We did.
+
+    Notes
+    1  and¹ silk] om. B (whole stretch, text from A)
+    2  that night] om. B (whole stretch, text from A)
+    3  two days] lac. B (text from A)
+
+    """
+  with_tool(() => {
+    expect run_command("edition B -", input: bazaar) == CommandResult { stdout: expected }
+  })
+}
+
+test "punctuation after a mark closes up to each copy's last word, or its gap" with scenarios {
+  text = bazaar + `We saw Tyre{omits B}, a great port{rejoins B}.`
+  whole = """
+    We bought salt and silk, and left.
+    We came to Acre that night.
+    He said “Rest two days.” We did.
+    We saw Tyre, a great port.
+
+    """
+  shorter = """
+    We bought salt, and left.
+    We came to Acre.
+    He said “Rest ⟨***⟩.” We did.
+    We saw Tyre.
+
+    """
+  with_tool(() => {
+    expect run_command("recover A -", input: text) == CommandResult { stdout: whole }
+    expect run_command("recover B -", input: text) == CommandResult { stdout: shorter }
+  })
+}
+
 const journey = """
   @copy F
   @copy Z
