@@ -43,6 +43,19 @@ pub type Place = readings([Phrase; 3]) | omission(Word, Manuscript)
 pub type Part = plain(Word) | place(Place)
 pub type Parts = List<Part> where 2 <= it.size <= 4
 
+// Punctuation that may come directly after a mark.
+pub table Closing | text: Str {
+  comma           | ","
+  full_stop       | "."
+  semicolon       | ";"
+  question        | "?"
+  close_quote     | "”"
+  stop_and_quote  | ".”"
+  comma_hyphen    | ",-"
+}
+
+pub type Mark = loss(Manuscript) | omission(Manuscript) | only(Manuscript)
+
 pub type Step =
   | common(Word)
   | place(Place)
@@ -51,6 +64,7 @@ pub type Step =
   | lose_or_resume(Manuscript)
   | omit_or_rejoin(Manuscript)
   | begin_or_end_only(Manuscript, Manuscript)
+  | punctuated_mark(Mark, touches_before: Bool, Closing)
   | new_line
   | new_paragraph
   | comment
@@ -101,6 +115,16 @@ fn Draft.apply(edit self, step: Step) {
     :lose_or_resume(index) => @lose_or_resume(index)
     :omit_or_rejoin(index) => @omit_or_rejoin(index)
     :begin_or_end_only(one, other) => @begin_or_end_only(Set.of([one, other]).keys())
+    :punctuated_mark(mark, touches_before, closing) => {
+      if touches_before { @remove_space() }
+      match mark {
+        :loss(index) => @lose_or_resume(index)
+        :omission(index) => @omit_or_rejoin(index)
+        :only(index) => @begin_or_end_only([index])
+      }
+
+      @type_closing(closing)
+    }
     :new_line => @end_line()
     :new_paragraph => for _ in 0..2 { @end_line() }
     :comment => {
@@ -180,11 +204,26 @@ fn wording_of(parts: [Part], index: Size, present: [Size]) -> Text {
   text
 }
 
+fn Draft.present(self) -> List<Size> {
+  [Size(0), 1, 2].filter(index => not @is_lost[index] and not @is_omitting(index))
+}
+
 fn Draft.type_parts(edit self, parts: [Part]) {
-  present = [Size(0), 1, 2].filter(index => not @is_lost[index] and not @is_omitting(index))
+  present = @present()
   if present.is_empty() { return }
   @text.add("{parts.map(part => part.markup(present)).join("")} ")
   @keep(List.filled_by(3, index => wording_of(parts, index, present)))
+}
+
+fn Draft.remove_space(edit self) {
+  if @text.ends_with(" ") { _ = @text.pop() }
+}
+
+fn Draft.type_closing(edit self, closing: Closing) {
+  if @present().is_empty() { return }
+  @remove_space()
+  @text.add("{closing.text} ")
+  @keep(List.filled(3, tie + closing.text))
 }
 
 // Records what the copies that are present have next.

@@ -227,12 +227,48 @@ test "mistakes in marking a stretch" {
   expect mistake_in(header + `{omits B} x {rejoins BC}`) == `4:13: there's no {omits C} to close`
   expect mistake_in(header + "x \{omits B C}\n\{omits A} \{rejoins B} y")
     == `4:3: this stretch is never closed by {rejoins C}`
-  expect mistake_in(header + each(`Jeru{omits B}salem`, `Acre{omits B},`))
+  expect mistake_in(header + each(`Jeru{omits B}salem`, `Acre{omits B}—`))
     == "4:14: a stretch can't split a word or its punctuation; mark it at a space"
   expect mistake_in(header + `{*: x {omits B} y}`)
     == `4:1: this place has to be closed before the next {`
   expect mistake_in(header + `{omits}`) == "4:7: expected a copy's letter"
   expect mistake_in(header + `{omits D}`) == "4:8: there's no copy D"
+}
+
+test "closing punctuation may follow a mark, with or without a space before the mark" {
+  signs = each(",", ".", ";", ":", "!", "?", "”", "’", ")", "]") + each("", "—", "”)")
+  space = each("", " ")
+  expect recovered("salt \{omits B} \{lost C} silk{space}\{rejoins B}\{resumes C}{signs} and")
+    == ["salt silk{signs} and", "salt{signs} and", "salt ⟨***⟩{signs} and"]
+  expect recovered("salt{space}\{omits B}{signs}\{lost C}{signs}\{rejoins B} and")
+    == ["salt{signs}{signs} and", "salt and", "salt{signs} ⟨***⟩"]
+}
+
+test "punctuation after a mark stays on its own line, and may have an escape" {
+  expect recovered("salt \{omits B}\nsilk\{rejoins B}, and")[1] == "salt\n, and"
+  expect recovered(`salt{lost B},\{ and`)[0] == `salt,{ and`
+}
+
+test "other text after a mark doesn't close up, and is refused if the mark would split it" {
+  (typed, printed) = each(
+    ("—", "—"),
+    ("'", "'"),
+    ("⟩.", "⟩."),
+    (",and", ",and"),
+    ("’s", "’s"),
+    (".5", ".5"),
+    (`,{*: ”}`, ",”"),
+    (`{*: ,}`, ","),
+  )
+  expect recovered("salt \{lost B}{typed}")[0] == "salt {printed}"
+  expect mistake_in(header + `salt{lost B}` + typed)
+    == "4:13: a loss can't split a word or its punctuation; mark it at a space"
+}
+
+test "punctuation has to follow its mark directly, and a second mark doesn't hide a word after it" {
+  expect recovered(`salt{lost B} , and`)[0] == "salt , and"
+  expect mistake_in(header + `salt{lost B},{omits C}and`)
+    == "4:23: a stretch can't split a word or its punctuation; mark it at a space"
 }
 
 test "every copy that \{only} doesn't name omits its stretch" {
