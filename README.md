@@ -59,6 +59,11 @@ This is examples/voyage.txt:
   several copies. They go between words, and outside places. Typing the sign `⟨***⟩` is refused.
 - `{omits V}` … `{rejoins V}` and `{only Z R}` … `{end only}` enclose long omissions and additions.
   See "Stretches" below.
+- Any mark of a loss or a stretch may be directly followed by punctuation that begins with one of
+  `, . ; : ! ? ” ’ ) ]`, if no word or place follows before the next space. That punctuation lies after
+  the mark, and closes up to whatever is printed before it on its line. So
+  `salt {omits B} and silk{rejoins B}, and` gives `silk, and` and `salt, and`, with or without a space
+  before `{rejoins B}`.
 - A blank line starts a paragraph, and a line that begins with `#` is a comment.
 - A backslash before any of `{ } | : # @ \` makes it plain text.
 

@@ -126,16 +126,17 @@ fn Parser.read_declaration(edit self) {
 
 fn Parser.read_line(edit self) -> List<Passage> {
   @expect_copies()
-  var touches_text = false, last_mark = Mark.lost
+  var touches_text = false, touches_mark = false, last_mark = Mark.lost
   while @scanner.peek() is some(next) and next != '\n' {
     start = @scanner.offset()
-    if @peek_mark() is some(mark) {
+    closes_up = touches_mark and @is_at_closing_punctuation()
+    if peek_mark(@scanner) is some(mark) {
       @read_mark(mark) catch stretches.Mistake(mistake) {
         fail @scanner.error_at(start, mistake.message())
       }
 
-      last_mark = mark
-    } else if touches_text {
+      (touches_mark, last_mark) = (true, mark)
+    } else if touches_text and not closes_up {
       fail @scanner.error(
         "a {last_mark.subject} can't split a word or its punctuation; mark it at a space"
       )
@@ -146,16 +147,27 @@ fn Parser.read_line(edit self) -> List<Passage> {
     } else {
       pieces = @read_cluster()
       @refuse_gap(pieces, start)
-      @add_cluster(pieces)
+      @add_cluster(pieces, closes_up)
       @newly_lost.clear()
-      touches_text = true
+      (touches_text, touches_mark) = (true, false)
     }
 
-    if not @scanner.eat_while(blanks).is_empty() { touches_text = false }
+    if not @scanner.eat_while(blanks).is_empty() { (touches_text, touches_mark) = (false, false) }
   }
 
   @end_common_passage()
   replace(edit @passages, [])
+}
+
+// Whether the next cluster begins with a sign that belongs to the words before it, and has no word
+// or place.
+fn Parser.is_at_closing_punctuation(self) -> Bool {
+  var ahead = copy @scanner
+  text = read_text(edit ahead, ends_plain_text)
+  touches_place = ahead.peek() == '{' and peek_mark(ahead) is none
+  text.chars.first() is some(',' | '.' | ';' | ':' | '!' | '?' | '”' | '’' | ')' | ']')
+    and not touches_place
+    and not text.chars.any(tokens.is_word_char)
 }
 
 // Whether a piece has a wording for just the copies that are neither lost nor omitting.
@@ -174,10 +186,10 @@ fn Parser.read_cluster(edit self) -> List<Piece> {
   var pieces = List<Piece>()
   while @scanner.peek_byte() is some(next) and not whitespace.has(next) {
     match next {
-      '{' if @peek_mark() is not none => break
+      '{' if peek_mark(@scanner) is not none => break
       '{' => pieces.push(:place(@read_place()))
       '}' => fail @scanner.error(`this } closes nothing; for a brace in the text, write \}`)
-      else => pieces.push(:plain(@read_text(ends_plain_text)))
+      else => pieces.push(:plain(read_text(edit @scanner, ends_plain_text)))
     }
   }
 
@@ -193,11 +205,13 @@ fn Parser.refuse_gap(self, pieces: [Piece], start: Size) {
   }
 }
 
-fn Parser.add_cluster(edit self, pieces: [Piece]) {
+fn Parser.add_cluster(edit self, pieces: [Piece], closes_up: Bool) {
   proved require every piece in pieces { fits(piece, @collation.manuscripts, @lost, @stretches) }
 
   if clusters.plain_text(pieces) is some(text) {
-    @common.append(tokens.split(text))
+    var wording = tokens.split(text)
+    if closes_up { wording[0].close_up_left() }
+    @common.append(wording)
     return
   }
 
@@ -234,14 +248,14 @@ fn Parser.add_passage(edit self, take readings: List<Reading>) {
 }
 
 // Editors use backslashes of their own, so one only escapes a character that means something here.
-fn Parser.read_text(edit self, ends: AsciiSet) -> Text {
+fn read_text(edit scanner: scan.Scanner, ends: AsciiSet) -> Text {
   var text = ""
-  while @scanner.peek_byte() is some(next) and not ends.has(next) {
-    if next == '\\' and @scanner.rest.get(1) is some('{' | '}' | '|' | ':' | '\\' | '#' | '@') {
-      _ = @scanner.next()
+  while scanner.peek_byte() is some(next) and not ends.has(next) {
+    if next == '\\' and scanner.rest.get(1) is some('{' | '}' | '|' | ':' | '\\' | '#' | '@') {
+      _ = scanner.next()
     }
 
-    text.push_char(@scanner.next() else panic("a character was just seen"))
+    text.push_char(scanner.next() else panic("a character was just seen"))
   }
 
   text
@@ -335,11 +349,11 @@ fn Parser.read_wording(edit self, place_start: Size) -> Text {
     }
 
     if next is some('|' | '}') { return words.join(" ") }
-    var word = @read_text(ends_text_in_place)
+    var word = read_text(edit @scanner, ends_text_in_place)
     while @scanner.peek() == ':' {
       @refuse_label(start)
       _ = @scanner.next()
-      word.add(":{@read_text(ends_text_in_place)}")
+      word.add(":{read_text(edit @scanner, ends_text_in_place)}")
     }
 
     words.push(word)
@@ -385,8 +399,8 @@ fn Parser.is_all_absent(self) -> Bool {
   @collation.manuscripts.all(manuscript => @absence_of(manuscript.letter) is not none)
 }
 
-fn Parser.peek_mark(self) -> Mark? {
-  var ahead = copy @scanner
+fn peek_mark(scanner: scan.Scanner) -> Mark? {
+  var ahead = copy scanner
   if not ahead.eat("\{") { return none }
   mark = try Mark.from_name(ahead.eat_word(keyword_letters))
   if mark is :lost | :resumes { return mark }

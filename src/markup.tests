@@ -246,7 +246,7 @@ test "closing punctuation may follow a mark, with or without a space before the 
 
 test "punctuation after a mark stays on its own line, and may have an escape" {
   expect recovered("salt \{omits B}\nsilk\{rejoins B}, and")[1] == "salt\n, and"
-  expect recovered(`salt{lost B},\{ and`)[0] == `salt,{ and`
+  expect recovered(`salt{lost B}\:\{ and`)[0] == `salt:{ and`
 }
 
 test "other text after a mark doesn't close up, and is refused if the mark would split it" {

@@ -16,6 +16,11 @@ pub const gap = Token { text: "⟨***⟩" }
 
 pub fn Token.is_word(self) -> Bool { @kind is :word }
 
+// Has a sign touch whatever is printed before it. A word is left as it is.
+pub fn Token.close_up_left(edit self) {
+  if @kind is :punctuation(_, touches_right) { @kind = :punctuation(true, touches_right) }
+}
+
 pub fn has_word(tokens: [Token]) -> Bool { tokens.any(token => token.is_word()) }
 
 // Two tokens with the same key are, to a reader, occurrences of the same word.
