@@ -29,6 +29,13 @@ test "punctuation closes up over an omitted word" {
   expect recovered(`he said {*: “ | B:}'tis good`)[1] == "he said 'tis good"
 }
 
+test "a sign before an omitted word closes up to the word after it" {
+  expect recovered(`We came to Acre—{*: that | B:} great port.`)[1] == "We came to Acre—great port."
+  expect recovered(`He said—“{*: Now | B:} go home.”`)[1] == "He said—“go home.”"
+  expect recovered(`He said “{*: Now | B:}{*: , | B:} go home.”`)[1] == "He said “go home.”"
+  expect recovered(`We took the sea-{*: road | B:} to Tyre.`)[1] == "We took the sea- to Tyre."
+}
+
 test "closing up never makes one word of two" {
   expect recovered(`the {*: sea | B:}-road`)[1] == "the -road"
   expect recovered(`the {*: king | B:}'s men`)[1] == "the 's men"

@@ -82,6 +82,12 @@ test "an omission doesn't hide an occurrence inside another word" {
     == "the -road and the sky"
 }
 
+test "a word that's omitted after a sign is noted as an omission" {
+  expect notes_on(`We came to Acre—{*: that | B:} great port.`) == ["1 that] om. B"]
+  expect notes_on(`He said—“{*: Now | B:} go home.”`) == ["1 Now] om. B"]
+  expect notes_on(`He said “{*: Now | B:}{*: , | B:} go home.”`) == ["1 Now,] om. B"]
+}
+
 test "words may be added at the start of a line, or be the whole of it" {
   expect notes_on("\{*: | B: So} we left\n\{*: | B: Amen.}")
     == ["1 ^ we] add. So B", "2 ^] add. Amen. B"]
