@@ -24,6 +24,7 @@ pub table Word  | text: Str {
   possessive    | "'s"
   hyphen_sea    | "-sea"
   sea_road      | "sea-road"
+  sea_dash      | "sea—"
   lake          | "lac."
   caret         | "^"
   dots          | "…"
@@ -184,24 +185,41 @@ fn Part.markup(self, present: [Size]) -> Text {
 
 fn has_word(text: Str) -> Bool { text.bytes.any(c => c.is_letter()) }
 
-fn Part.omits_word(self, copies: [Size], present: [Size]) -> Bool {
-  copies.all(index => @text(index).is_empty()) and present.any(index => has_word(@text(index)))
+fn text_of(parts: [Part], index: Size) -> Text { parts.map(part => part.text(index)).join("") }
+
+fn words_in(text: Str) -> List<Text> {
+  reader.pieces(text).map(piece => piece.text).filter(has_word)
 }
 
-// Whether the text would run on from a word before it, if there were no space between them.
-fn continues_word(text: Str) -> Bool { reader.pieces("x{text}")[0].text != "x" }
+// Whether the words on each side of a wording would still be words of their own.
+fn keeps_words_apart(wording: Str) -> Bool {
+  words_in(spaced(["x", copy wording, "x"])).size == words_in(wording).size + 2
+}
+
+// Whether a copy has a sign just before this part, and then a word with no space between them.
+fn has_sign_before_word(parts: [Part], at: Size, index: Size) -> Bool {
+  sign = text_of(parts[..at], index).bytes.last() else return false
+  not sign.is_letter() and has_word(text_of(parts[at..], index).cut(' ').0)
+}
 
 fn wording_of(parts: [Part], index: Size, present: [Size]) -> Text {
-  texts = List.filled_by(3, other => parts.map(part => part.text(other)).join(""))
-  text = texts[index]
-  if text.is_empty() or continues_word(text) { return text }
-  agreeing = present.filter(other => texts[other] == text)
-  if parts[0].omits_word(agreeing, present) { return tie + text }
-  if parts[parts.size - 1].omits_word(agreeing, present) and not has_word(text) {
-    return text + tie
+  text = text_of(parts, index)
+  agreeing = present.filter(other => text_of(parts, other) == text)
+  is_kept = parts.map(part => agreeing.any(other => part.text(other) != ""))
+  from = is_kept.find(true) else return ""
+  to = 1 + (is_kept.find_last_where(kept => kept) else from)
+  var wording = copy text
+  if present.any(other => has_word(text_of(parts[..from], other)))
+      and keeps_words_apart(tie + text) {
+    wording = tie + text
   }
 
-  text
+  stands_alone = wording == text and not has_word(text)
+  touched_word = present.any(
+    other => has_sign_before_word(parts, to, other)
+      or (stands_alone and has_word(text_of(parts[to..], other)))
+  )
+  if touched_word and keeps_words_apart(wording + tie) { wording + tie } else { wording }
 }
 
 fn Draft.present(self) -> List<Size> {

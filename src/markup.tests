@@ -36,6 +36,16 @@ test "a sign before an omitted word closes up to the word after it" {
   expect recovered(`We took the sea-{*: road | B:} to Tyre.`)[1] == "We took the sea- to Tyre."
 }
 
+test "a sign between two omitted words closes up to both sides, unless it could join them" {
+  expect recovered(`Acre {*: then | B:}—{*: that | B:} port`)[1] == "Acre—port"
+  expect recovered(`the {*: sea | B:}-{*: road | B:} to`)[1] == "the- to"
+}
+
+test "a sign after a word keeps its space if it never touched the omitted word" {
+  expect recovered(`to “Acre”{*: , a port, | B:} and`)[1] == "to “Acre” and"
+  expect recovered(`to {A: Acre; | *:}{A: | *: Tyre;} and`)[0] == "to Acre; and"
+}
+
 test "closing up never makes one word of two" {
   expect recovered(`the {*: sea | B:}-road`)[1] == "the -road"
   expect recovered(`the {*: king | B:}'s men`)[1] == "the 's men"

@@ -61,6 +61,32 @@ test "places that touch may share a word out in any way" (
   check_rebuilding(drafted, base)
 }
 
+// A dash can't be inside a word, so nothing may keep a space beside it.
+test "a dash closes up over an omitted word, whatever else touches them" (
+  start: Word?,
+  omitted: Phrase,
+  at: u8,
+  is_mirrored: Bool,
+) {
+  var words: List<Word> = omitted
+  words.insert(Int(at) % (words.size + 1), :sea)
+  kept = start?.text else ""
+  places = words.map(word => "\{A: {word.text} | B:}").join("")
+  (typed, expected) = if is_mirrored {
+    ("{places}—{kept}", "to—{kept} go\n")
+  } else {
+    ("{kept}—{places}", "to {kept}—go\n")
+  }
+
+  collated = markup.parse("@copy A\n@copy B\nto {typed} go")
+  expect collated.recover(1) == expected
+
+  // Where punctuation is omitted next to the dash, the note quotes the word beyond it too.
+  if (if is_mirrored { words.last() } else { words.first() }) == :sea {
+    expect report.render(collated, 0, LineRange.all(1)).ends_with("] om. B\n")
+  }
+}
+
 test "an edition brackets just the borrowed words, and says whose they are" (
   steps: List<Step>,
   base: Manuscript,
