@@ -52,6 +52,10 @@ None.
 - Punctuation that touched a word which a copy omits closes up to the word beyond it, unless that
   could make one word of two: `the {*: sea | B:}-road` gives B "the -road". Copies that have the
   same wording from places that touch close up only if all of them omit the word.
+- Whether closing up could make one word of two doesn't depend on which word lies beyond. So
+  `day {*: 1 | B:},000` gives B "day ,000", as it would after a number.
+- A sign that goes with an earlier word closes up to the next only if it touches the omitted word in
+  some copy. So `“Acre”{*: , a port, | B:} and` gives B `“Acre” and`.
 - Occurrences are of whole words. An apostrophe or a hyphen inside a word is part of it, so "sea's"
   and "sea-road" aren't occurrences of "sea". It doesn't matter which kind of apostrophe or hyphen
   was typed, or whether the word has a mark that can't be seen, such as a soft hyphen.

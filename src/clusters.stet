@@ -65,29 +65,68 @@ fn text_of(pieces: [Piece], manuscript: Size) -> Text? {
 }
 
 // Splits one of the cluster's texts. Punctuation that touched an omitted word closes up to the word
-// beyond it.
+// beyond it, unless that could make one word of two.
 fn close_up(text: Str, pieces: [Piece], texts: [Text?]) -> List<Token> {
   var wording = tokens.split(text)
   if wording.is_empty() { return wording }
-  :punctuation(_, touches_right) = wording[0].kind else return wording
   last = wording.size - 1
-  if pieces[0].is_omitted_from(text, texts) and not tokens.could_continue_word(text) {
-    wording[0].kind = :punctuation(true, touches_right)
-  } else if pieces[pieces.size - 1].is_omitted_from(text, texts) and not tokens.has_word(wording) {
-    wording[last].kind = :punctuation(wording[last].kind is :punctuation(true, _), true)
-  }
+  closes_left = not wording[0].is_word()
+    and holds_word(pieces[..omitted_at_start(text, pieces, texts)])
+    and not tokens.could_join_words(text, touches_left: true, touches_right: false)
+  if closes_left { wording[0].close_up_left() }
+  if wording[last].is_word() { return wording }
 
+  // A sign that goes with an earlier word, as in `“Acre”{A: , a port | B:}`, may not have touched
+  // the omitted one.
+  end = pieces.size - omitted_at_end(text, pieces, texts)
+  stands_alone = not closes_left and not tokens.has_word(wording)
+  closes_right = holds_word(pieces[end..])
+    and (stands_alone or sign_touches_word(pieces[..end], pieces[end..], texts.size))
+    and not tokens.could_join_words(text, touches_left: closes_left, touches_right: true)
+  if closes_right { wording[last].close_up_right() }
   wording
 }
 
-// Whether this is a place where some copy has a word, but all whose cluster reads `text` have
-// nothing. Copies that read the same have to be spaced the same, or they'd get a note that shows no
-// difference.
+// These count the places at one end of the cluster that have nothing of `text`.
+fn omitted_at_start(text: Str, pieces: [Piece], texts: [Text?]) -> Size {
+  pieces.find_where(piece => not piece.is_omitted_from(text, texts)) else pieces.size
+}
+
+fn omitted_at_end(text: Str, pieces: [Piece], texts: [Text?]) -> Size {
+  kept =
+    pieces.find_last_where(piece => not piece.is_omitted_from(text, texts)) else return pieces.size
+  pieces.size - 1 - kept
+}
+
+// Whether this is a place where all the copies whose cluster reads `text` have nothing. Copies that
+// read the same have to be spaced the same, or they'd get a note that shows no difference.
 fn Piece.is_omitted_from(self, text: Str, texts: [Text?]) -> Bool {
   :place(wordings) = self else return false
   for manuscript, wording in wordings {
     if texts[manuscript] == text and wording != "" { return false }
   }
 
-  wordings.any(wording => wording is some(words) and tokens.has_word(tokens.split(words)))
+  true
+}
+
+fn has_word(text: Str) -> Bool { text.chars.any(tokens.is_word_char) }
+
+// Whether some copy has a word at one of these places.
+fn holds_word(places: [Piece]) -> Bool {
+  places.any(
+    place => place is :place(wordings)
+      and wordings.any(wording => wording is some(text) and has_word(text))
+  )
+}
+
+// Whether some copy has a sign at the end of `before`, and a word in `after` with no space between.
+fn sign_touches_word(before: [Piece], after: [Piece], manuscript_count: Size) -> Bool {
+  for manuscript in 0..manuscript_count {
+    start = text_of(before, manuscript) else continue
+    rest = text_of(after, manuscript) else continue
+    ends_in_sign = start.chars.last() is some(c) and not tokens.is_word_char(c)
+    if ends_in_sign and has_word(rest.cut(' ').0) { return true }
+  }
+
+  false
 }

@@ -193,6 +193,7 @@ fn words_in(text: Str) -> List<Text> {
 
 // Whether the words on each side of a wording would still be words of their own.
 fn keeps_words_apart(wording: Str) -> Bool {
+  if wording == "{tie},{tie}" { return false }  // They might be numbers.
   words_in(spaced(["x", copy wording, "x"])).size == words_in(wording).size + 2
 }
 

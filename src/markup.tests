@@ -39,6 +39,7 @@ test "a sign before an omitted word closes up to the word after it" {
 test "a sign between two omitted words closes up to both sides, unless it could join them" {
   expect recovered(`Acre {*: then | B:}—{*: that | B:} port`)[1] == "Acre—port"
   expect recovered(`the {*: sea | B:}-{*: road | B:} to`)[1] == "the- to"
+  expect recovered(`5 {*: 1 | B:},{*: 2 | B:} 000`)[1] == "5, 000"
 }
 
 test "a sign after a word keeps its space if it never touched the omitted word" {

@@ -21,6 +21,10 @@ pub fn Token.close_up_left(edit self) {
   if @kind is :punctuation(_, touches_right) { @kind = :punctuation(true, touches_right) }
 }
 
+pub fn Token.close_up_right(edit self) {
+  if @kind is :punctuation(touches_left, _) { @kind = :punctuation(touches_left, true) }
+}
+
 pub fn has_word(tokens: [Token]) -> Bool { tokens.any(token => token.is_word()) }
 
 // Two tokens with the same key are, to a reader, occurrences of the same word.
@@ -144,10 +148,13 @@ fn reach(word: [Char], signs: [Char], openers: [Char], closers: [Char]) -> Size 
   size
 }
 
-// Whether the wording could run on from a word or a number that it touched, as "-road" and ",000"
-// would.
-pub fn could_continue_word(wording: Str) -> Bool {
-  ["x", "0"].any(neighbor => count_words("{neighbor}{wording}") < count_words(wording) + 1)
+// Whether two words or numbers could become one if the wording touched its neighbors on these
+// sides, as with "-road" or ",000" on the left, and "sea-" on the right.
+pub fn could_join_words(wording: Str, touches_left: Bool, touches_right: Bool) -> Bool {
+  left = if touches_left { "" } else { " " }
+  right = if touches_right { "" } else { " " }
+  apart = count_words(wording) + 2
+  ["x", "0"].any(neighbor => count_words("{neighbor}{left}{wording}{right}{neighbor}") < apart)
 }
 
 fn count_words(text: Str) -> Size { find_words(visible_chars(text)).size }
