@@ -301,6 +301,15 @@ test "punctuation after a mark closes up to each copy's last word, or its gap" w
   })
 }
 
+test "a text is refused if any copy would close up into the sign for lost pages" with scenarios {
+  advice = `mark those as in {lost A}, or else write ⟨* * *⟩`
+  with_tool(() => {
+    write_file("t.txt", "@copy A\n@copy B\nWe left Tyre.\nWe came ⟨*** \{A: then | B:}⟩ to Acre.\n")
+    expect run_command(each("recover ", "edition ") + each("A", "B") + " t.txt")
+      == refusal(1, "t.txt:4:14: ⟨***⟩ would pass for lost pages; {advice}")
+  })
+}
+
 const journey = """
   @copy F
   @copy Z
