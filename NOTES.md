@@ -21,6 +21,7 @@ None.
 10. A note counts and quotes whole words, whatever apostrophes, hyphens, brackets or full stops are
     inside them.
 11. Closing up never makes one word of two.
+12. A recovered copy shows `⟨***⟩` only where it's lost.
 
 ## Other rules
 - Where the base is lost or omits a stretch, an edition borrows the words of the first copy that's
@@ -30,7 +31,9 @@ None.
 - Places don't nest, and no loss or stretch begins or ends inside a place or a word.
 - A note doesn't show whether a sign at its edge touches the next word, unless that word is inside
   the place or touches it. `recover` has the spacing.
-- A typed `⟨***⟩` is refused. For a gap that she conjectures, the editor can write `⟨* * *⟩`.
+- A text is refused if any copy's own wording would print `⟨***⟩`, typed whole or closed up, whichever
+  copy is asked for. The mistake is reported at the text that completes the sign. For a gap that she
+  conjectures, the editor can write `⟨* * *⟩`.
 - Notes have no escapes, though a few rare texts can then imitate one.
 - A long place has one note, however long.
 - Characters are compared as they were typed, so an `é` typed in two ways is a disagreement.

@@ -56,7 +56,8 @@ This is examples/voyage.txt:
   reading. `*` stands for all the survivors that aren't named, and `B:` alone means that B omits the
   words. Whatever touches the braces joins each reading. Places don't nest.
 - `{lost C}` is where C breaks off, and `{resumes C}` where it begins again, if it does. Each may name
-  several copies. They go between words, and outside places. Typing the sign `⟨***⟩` is refused.
+  several copies. They go between words, and outside places. A text is refused if any copy's own
+  wording would print the sign `⟨***⟩`.
 - `{omits V}` … `{rejoins V}` and `{only Z R}` … `{end only}` enclose long omissions and additions.
   See "Stretches" below.
 - Any mark of a loss or a stretch may be directly followed by punctuation that begins with one of

@@ -17,16 +17,6 @@ pub fn plain_text(pieces: [Piece]) -> Text? {
   whole
 }
 
-// Whether some copy's text has the sign that stands for lost pages.
-pub fn spells_gap(pieces: [Piece], manuscript_count: Size) -> Bool {
-  if plain_text(pieces) is some(text) { return text.contains(tokens.gap.text) }
-  for manuscript in 0..manuscript_count {
-    if text_of(pieces, manuscript) is some(text) and text.contains(tokens.gap.text) { return true }
-  }
-
-  false
-}
-
 // Returns each manuscript's reading.
 pub fn read(pieces: [Piece], absences: [Absence?]) -> List<Reading> {
   proved require every manuscript, absence in absences {
@@ -50,7 +40,7 @@ pub spec fn is_absent(pieces: [Piece], manuscript: Int) -> Bool {
   }
 }
 
-fn text_of(pieces: [Piece], manuscript: Size) -> Text? {
+pub fn text_of(pieces: [Piece], manuscript: Size) -> Text? {
   claim (result is none) == is_absent(pieces, manuscript)
 
   var whole = ""

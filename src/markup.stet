@@ -146,8 +146,8 @@ fn Parser.read_line(edit self) -> List<Passage> {
       fail @scanner.error("every copy is omitting or lost here, so none can have this text")
     } else {
       pieces = @read_cluster()
-      @refuse_gap(pieces, start)
       @add_cluster(pieces, closes_up)
+      @refuse_gap(pieces, start)
       @newly_lost.clear()
       (touches_text, touches_mark) = (true, false)
     }
@@ -196,13 +196,37 @@ fn Parser.read_cluster(edit self) -> List<Piece> {
   pieces
 }
 
+// Fails if the cluster that was just added completes the sign for lost pages in any copy's own
+// wording. Signs close up, so it may have begun in an earlier cluster.
 fn Parser.refuse_gap(self, pieces: [Piece], start: Size) {
-  if clusters.spells_gap(pieces, @collation.manuscripts.size) {
-    fail @scanner.error_at(
-      start,
-      `⟨***⟩ would pass for lost pages; mark those as in {lost A}, or else write ⟨* * *⟩`,
-    )
+  if not @scanner.text_since(start).contains("⟩") { return }
+  for manuscript, absence in @absences() {
+    text = clusters.text_of(pieces, manuscript) else continue
+    if absence is not none or not (text.starts_with("⟩") or text.contains("*⟩")) { continue }
+
+    // No text has more tokens than bytes.
+    ending = @last_tokens(manuscript, tokens.gap.text.size + text.size)
+    if tokens.join(ending).contains(tokens.gap.text) {
+      fail @scanner.error_at(
+        start,
+        `⟨***⟩ would pass for lost pages; mark those as in {lost A}, or else write ⟨* * *⟩`,
+      )
+    }
   }
+}
+
+// Returns the last tokens that a present copy has on this line, from after any loss.
+fn Parser.last_tokens(self, manuscript: Size, most: Int) -> List<Token> {
+  var backward = @common.last_items(most).reversed()
+  for passage in reverse @passages {
+    reading = passage.readings[manuscript]
+    if backward.size == most or reading is :absent(:lost) { break }
+    if reading is :reads(wording) {
+      backward.append(wording.value.last_items(most - backward.size).reversed())
+    }
+  }
+
+  backward.reversed()
 }
 
 fn Parser.add_cluster(edit self, pieces: [Piece], closes_up: Bool) {
