@@ -27,10 +27,11 @@ pub fn read(pieces: [Piece], absences: [Absence?]) -> List<Reading> {
   claim every manuscript, reading in result { reading.absence() == absences[manuscript] }
 
   texts = List.filled_by(absences.size, manuscript => text_of(pieces, manuscript))
+  var by_text = Map<Text, Frozen<List<Token>>>()
   List.filled_by(absences.size, manuscript => {
     if absences[manuscript] is some(why) { return Reading.absent(why) }
     text = texts[manuscript] else panic("a copy that's present has a wording at each place")
-    Reading.reads(Frozen.of(close_up(text, pieces, texts)))
+    Reading.reads(by_text.get_or_insert_by(text, () => Frozen.of(close_up(text, pieces, texts))))
   })
 }
 
