@@ -51,6 +51,15 @@ test "a word is the same with any apostrophe inside it" {
     == ["1 king's²] queen's B"]
 }
 
+test "a word is counted with a bracket that has closed up to it" {
+  (typed, word) = each(
+    (`dom(inus{omits C}{rejoins C})`, "dom(inus)"),
+    (`th⟨e {A: | *: king}⟩`, "th⟨e⟩"),
+    (`({A: | *: so} t)he`, "(t)he"),
+  )
+  expect notes_on("{typed} and \{*: {word} | B: a}").last() == "1 {word}²] a B"
+}
+
 test "a word with a sign inside it is quoted whole" {
   expect notes_on(`We saw the {*: Ka‘ba | B: Ka‘bah} there.`) == ["1 Ka‘ba] Ka‘bah B"]
   expect notes_on(`{*: k[ing]'s | B: k[ing]'z}`) == ["1 k[ing]'s] “k[ing]'z” B"]

@@ -45,6 +45,7 @@ test "two hyphens are a dash, and part the words beside them" {
 
 test "outside a word, signs that look different aren't counted together" {
   expect split("‘ ’ ' ⸗ \u{2010} -").map(token => token.key()) == ["‘", "'", "'", "⸗", "-", "-"]
+  expect split("\u{2bc}")[0].key() != split("'")[0].key()
 }
 
 test "case, and how an accent was typed, don't make a different word" {
