@@ -103,7 +103,8 @@ pub fn Locator.new(made: Edition) -> Locator {
   var locator = Locator {}
   for line in made.lines {
     locator.tokens.extend(line.tokens)
-    locator.occurrences.append(number_repeats(line.tokens.map(token => token.key())))
+    keys = List.filled_by(line.tokens.size, at => tokens.key_in(line.tokens, at))
+    locator.occurrences.append(number_repeats(keys))
     locator.line_starts.push(locator.tokens.size)
   }
 

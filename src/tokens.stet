@@ -28,7 +28,32 @@ pub fn Token.close_up_right(edit self) {
 pub fn has_word(tokens: [Token]) -> Bool { tokens.any(token => token.is_word()) }
 
 // Two tokens with the same key are, to a reader, occurrences of the same word.
-pub fn Token.key(self) -> Text { unicode.fold_simple(unicode.nfc(@as_seen())) }
+fn Token.key(self) -> Text { unicode.fold_simple(unicode.nfc(@as_seen())) }
+
+// Returns a token's key as its line is printed. A bracket that has closed up to a word is a token
+// of its own, but may be part of that word to a reader.
+pub fn key_in(line: [Token], at: Size) -> Text {
+  token = line[at]
+  if not token.is_word() or token == gap or not token.text.chars.any(is_bracket) {
+    return token.key()
+  }
+
+  from = if line[..at].find_last_where(other => other.is_word()) is some(previous) {
+    previous + 1
+  } else {
+    0
+  }
+
+  to = if line[at + 1..].find_where(other => other.is_word()) is some(signs) {
+    at + 1 + signs
+  } else {
+    line.size
+  }
+
+  printed = split(join(line[from..to]))
+  word = printed.first_where(other => other.is_word()) else panic("signs can't take a word away")
+  word.key()
+}
 
 // Leaves out what can't be seen, such as a soft hyphen, and has one kind of apostrophe and hyphen.
 // Outside a word, that goes only for the kinds that look alike.
@@ -36,7 +61,8 @@ fn Token.as_seen(self) -> Text {
   var seen = ""
   for c in @text.chars {
     if unicode.is_default_ignorable(c) { continue }
-    seen.push_char(if @is_word() or c is '’' | '\u{2010}' | '\u{2011}' { plain(c) } else { c })
+    is_inside_word = @is_word() and not seen.is_empty()
+    seen.push_char(if is_inside_word or c is '’' | '\u{2010}' | '\u{2011}' { plain(c) } else { c })
   }
 
   seen
