@@ -31,6 +31,17 @@ done
 
 expect_count 1 '1  the¹⁰⁰⁰⁰⁰] a B; om. C'
 
+# Here signs are inside words, follow a mark, close up and come near to spelling a gap.
+sentence='⟨T⟩he al-‘Aqaba—{*: he | B:} rode {omits C} on{rejoins C}, ⟨** {*: so | B:}⟩'
+for separator in '\n' ' '; do
+  write_text "$separator"
+  "$PROGRAM" recover B text > out
+  expect_count $repeats '⟨T⟩he al-‘Aqaba—rode on, ⟨**⟩'
+done
+
+"$PROGRAM" edition A text > out
+expect_count 1 '1  he⁵⁰⁰⁰⁰] om. B'
+
 # Here one stretch runs through the whole text, and each sentence has another.
 sentence='we left {omits E} the port with {*: the | B: a} fleet {rejoins E} in May.'
 for separator in '\n' ' '; do
