@@ -1,7 +1,9 @@
 # Notes
 
 ## Open questions about the spec
-None.
+- **Is `[A].D.` one word?** A full stop is part of a word only "directly between two letters", so a
+  bracket beside it parts the word, and that `A` counts as an occurrence of "a". Joining them would
+  also make one word of `(left).The`.
 
 ## Rules that must always hold
 1. Every copy has exactly one reading at each place where it survives. A text that gives it none,

@@ -170,6 +170,9 @@ prints that line alone. `variants edition A examples/voyage.txt --lines 4` print
   spaces, all the places of a line share one long note.
 - **A full stop directly between two letters is part of the word,** as in `A.D.` So a mistyped
   `left.The` is one word, and isn't counted as an occurrence of "left" or "the".
+- **Closing up can leave a word's last bracket out of a quotation.** If a mark or an omitted word comes
+  before it, as in `dom(inus{lost B})`, the word is counted whole, but a note on the text before the
+  mark quotes `dom(inus`. The same goes for its first bracket.
 - **Characters are compared as typed.** An `é` typed as one character and as two gives
   `cité] cité B`.
 
@@ -209,21 +212,25 @@ only tested:
 - **Reading:** the command line and its range, following the marks through the text, and getting each
   reading's words from the markup.
 - **Words:** where each begins and ends, which count as the same, and which signs close up to their
-  neighbors. Occurrence numbers and a copy's spacing depend on these, and REVIEWS.md has texts for which
-  they go wrong.
+  neighbors. So it's only tested that a note counts and quotes whole words, that closing up never makes
+  one word of two, and that no copy's own wording prints `⟨***⟩`.
 - **Printing:** each line's number and words, the ⟨ ⟩, and all of a note as it's written out: its line
   numbers, the words that it quotes, the numbers on them, its readings and its letters.
 - **The rest:** keeping notes few and short, giving each just once, the order of notes that begin
   together, and that the program finishes without crashing.
 
-The tests make up texts of three copies, with commas, semicolons, quotation marks, hyphens,
-apostrophes, carets, dots, angle brackets, places inside words, places that touch, losses, overlapping
-stretches and paragraphs. Each recovered copy has to match to the last space. A separate reader, with
-only the printed edition, has to rebuild each copy's words and signs on their lines, and its gaps, to
-say whose every printed word is, and to find just the runs that each copy omits. It doesn't rebuild
-the spacing beside a sign. Square brackets and superscripts in the text are only tested by examples,
-and "Limits" lists the rare notes that they let be read in two ways. A note on a disagreement that names
-both an omitting copy and a lost one takes four copies, so only examples test how it's printed.
+The tests make up texts of three copies, with commas, semicolons, full stops, quotation marks, hyphens,
+dashes, apostrophes, carets, dots, angle brackets, places inside words, places that touch, losses,
+overlapping stretches, punctuation after marks, and paragraphs. Each recovered copy has to match to the
+last space. A separate reader, with only the printed edition, has to rebuild each copy's words and
+signs on their lines, and its gaps, to say whose every printed word is, and to find just the runs that
+each copy omits. It doesn't rebuild the spacing beside a sign. Readings with square brackets or
+superscripts are only tested by examples, and "Limits" lists the rare notes that they let be read in
+two ways. A note on a disagreement that names both an omitting copy and a lost one takes four copies,
+so only examples test how it's printed.
+
+Other tests build words from every kind of apostrophe, hyphen and bracket, put mixes of signs and
+omitted words between two words, and part the signs of `⟨***⟩` by places, stretches and losses.
 
 Extracts of made-up texts have to match, to the last space, what a separate test cuts out of the whole
 printed edition. A line that's printed alone has to have a note naming each copy whose words there

@@ -1,5 +1,8 @@
 # Reviews
 
+Bugs 1 to 5 below have been fixed. The owner has chosen to leave the other points as built, except that
+a stretch may now end before punctuation.
+
 ## 2027-01-08, of bcea7af
 Three bugs, all with signs in or beside a word. None was found in `--lines`, losses or stretches.
 
