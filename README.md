@@ -169,12 +169,22 @@ prints that line alone. `variants edition A examples/voyage.txt --lines 4` print
 - **A long place has one note,** and so do places with no space between them. So in a script without
   spaces, all the places of a line share one long note.
 - **A full stop directly between two letters is part of the word,** as in `A.D.` So a mistyped
-  `left.The` is one word, and isn't counted as an occurrence of "left" or "the".
+  `left.The` is one word, and isn't counted as an occurrence of "left" or "the". A bracket beside the
+  full stop parts the word, so `[A].D.` isn't one word, and its `A` counts as an occurrence of "a".
 - **Closing up can leave a word's last bracket out of a quotation.** If a mark or an omitted word comes
   before it, as in `dom(inus{lost B})`, the word is counted whole, but a note on the text before the
   mark quotes `dom(inus`. The same goes for its first bracket.
 - **Characters are compared as typed.** An `é` typed as one character and as two gives
   `cité] cité B`.
+- **Some characters aren't what they look like.** Angle brackets that only look like ⟨ ⟩ (U+2329, U+3008)
+  don't bring on ⟪ ⟫. A ligature hides a repeat, so `ﬁrst` isn't counted with `first`. A zero-width
+  space is text, so a line that has nothing else gets a number.
+- **A space at a reading's edge is dropped,** so `{A: in | B: in }to` has no note. Whole words work, as
+  in `{A: into | B: in to}`.
+- **Some slips in the marking aren't noticed.** A forgotten `|` is missed if the label is mistyped too,
+  as in `{*: May b: June}`. A forgotten `{resumes C}` loses the rest of C.
+- **`#` begins a comment only at the start of a line,** but it does so even inside a place.
+- **Closing up can make a different number.** For B, `1271 {A: 10 | B:}–12` closes up to `1271–12`.
 
 ## What's proved, and what's tested
 The program first cuts the text into *passages*. A passage is a place with whatever touches it, or the
