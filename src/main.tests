@@ -301,12 +301,161 @@ test "punctuation after a mark closes up to each copy's last word, or its gap" w
   })
 }
 
+test "a recovered copy's signs close up over its omitted words and stretches" with scenarios {
+  text = """
+    @copy A
+    @copy B
+    We came to Acre \{A: then | B:}—\{A: that | B:} great port.
+    We came to “Acre”\{A: , a port, | B:} and slept.
+    He said \{A: “ | B:}\{A: Now | B:}, go.
+    On day \{A: 1 | B:},000 we left.
+    We bought salt \{omits B}
+    and silk\{rejoins B}, and left.
+
+    """
+  expected = """
+    We came to Acre—great port.
+    We came to “Acre” and slept.
+    He said, go.
+    On day ,000 we left.
+    We bought salt
+    , and left.
+
+    """
+  with_tool(() => {
+    expect run_command("recover B -", input: text) == CommandResult { stdout: expected }
+  })
+}
+
 test "a text is refused if any copy would close up into the sign for lost pages" with scenarios {
   advice = `mark those as in {lost A}, or else write ⟨* * *⟩`
   with_tool(() => {
     write_file("t.txt", "@copy A\n@copy B\nWe left Tyre.\nWe came ⟨*** \{A: then | B:}⟩ to Acre.\n")
     expect run_command(each("recover ", "edition ") + each("A", "B") + " t.txt")
       == refusal(1, "t.txt:4:14: ⟨***⟩ would pass for lost pages; {advice}")
+  })
+}
+
+test "a copy may have a Greek letter, and a text may have comments and escapes" with scenarios {
+  text = """
+    # From the 1298 account.
+    @copy A Venice
+    @copy β Paris
+
+    We rode to Cambalu\{A: c | β: k}, \{A: a great
+    # faint here
+    city | β: a town}.
+    \{A: Amen. | β:}
+
+    \\#2 is the \\\{second\\} book.
+
+    """
+  with_tool(() => {
+    expect run_command("recover β -", input: text)
+      == CommandResult { stdout: "We rode to Cambaluk, a town.\n\n#2 is the \{second} book.\n" }
+  })
+}
+
+test "an edition with an addition, an omission over two lines and readings in quotation marks"
+    with scenarios {
+  text = """
+    @copy A
+    @copy B
+    @copy C
+    \{*: | B: So} we saw \{A: the sea | B: land; sky | C:} at dawn.
+    We \{*: came to Acre | B:}
+    \{*: and then we | B:} left.
+    It \{*: rained | C: om. rain}.
+
+    """
+  expected = """
+    A  (base)
+    B
+    C
+
+    1  we saw the sea at dawn.
+    2  We came to Acre
+    3  and then we left.
+    4  It rained.
+
+    Notes
+    1    ^ we] add. So B
+    1    the sea] “land; sky” B; om. C
+    2–3  came … we] om. B
+    4    rained] “om. rain” C
+
+    """
+  with_tool(() => {
+    expect run_command("edition A -", input: text) == CommandResult { stdout: expected }
+  })
+}
+
+test "an edition notes each loss that has no text" with scenarios {
+  text = """
+    @copy A
+    @copy B
+    We left \{lost B}\{resumes B} Acre.
+    We rode \{lost A B}\{resumes A B} home.
+    \{lost B}
+
+    """
+  expected = """
+    A  (base)
+    B
+
+    1  We left Acre.
+    2  We rode ⟨***⟩ home.
+
+    Notes
+    1  left ^] lac. B
+    2  ⟨***⟩] lac. AB
+    2  home. ^] lac. B
+
+    """
+  with_tool(() => {
+    expect run_command("edition A -", input: text) == CommandResult { stdout: expected }
+  })
+}
+
+test "an edition counts whole words, and a bracket beside a full stop parts one" with scenarios {
+  text = """
+    @copy A
+    @copy B
+    From al-‘Aqaba we rode to \{A: Aqaba | B: Ayla}.
+    The sea--road met the \{A: sea | B: lake}.
+    We left.The wind took \{A: the | B: a} ship.
+    In [A].D. 1271 \{A: a | B: one} man rode.
+
+    """
+  expected = """
+    A  (base)
+    B
+
+    1  From al-‘Aqaba we rode to Aqaba.
+    2  The sea--road met the sea.
+    3  We left.The wind took the ship.
+    4  In [A].D. 1271 a man rode.
+
+    Notes
+    1  Aqaba] Ayla B
+    2  sea²] lake B
+    3  the] a B
+    4  a²] one B
+
+    """
+  with_tool(() => {
+    expect run_command("edition A -", input: text) == CommandResult { stdout: expected }
+  })
+}
+
+test "a mistake in a place is reported with its line and column" with scenarios {
+  with_tool(() => {
+    write_file("t.txt", "@copy A\n@copy B\nWe \{*: left.B: went} east.\n")
+    expect run_command("edition A t.txt")
+      == refusal(1, `t.txt:3:13: expected | before this reading; for a colon in the text, write \:`)
+    write_file("t.txt", "@copy A\n@copy B\nWe left \{lost B} Acre.\nWe \{A: rode | B:} east.\n")
+    expect run_command("recover A t.txt")
+      == refusal(1, "t.txt:4:4: B is lost here, so it can neither have words nor omit them")
   })
 }
 
@@ -484,6 +633,33 @@ test "an extract that begins inside a loss says who is lost, and whose words it 
     """
   with_tool(() => {
     expect run_command("edition A - --lines 2-3", input: text) == CommandResult { stdout: expected }
+  })
+}
+
+test "an extract from inside a loss and a stretch has both notes, the loss first" with scenarios {
+  text = """
+    @copy A
+    @copy B
+    @copy C
+    We left \{lost A} \{omits C} Acre
+    and \{B: rode} east
+    for days. \{rejoins C} \{resumes A} We \{*: slept | C: ate}.
+
+    """
+  expected = """
+    A  (base)
+    B
+    C
+
+    2  ⟨and rode east⟩
+
+    Notes
+    1–3  Acre … days.] lac. A (text from B)
+    1–3  Acre … days.] om. C (whole stretch)
+
+    """
+  with_tool(() => {
+    expect run_command("edition A - --lines 2", input: text) == CommandResult { stdout: expected }
   })
 }
 

@@ -142,6 +142,14 @@ test "a forgotten | is noticed after a full stop or an angle bracket" {
     == `4:10: expected | before this reading; for a colon in the text, write \:`
 }
 
+test "letters after some of a word's signs are its end, and after others a forgotten |" {
+  ends_word = each("'’\u{2bc}-\u{2010}\u{2011}·()[]".char_list())
+  expect recovered("\{*: sea{ends_word}B: so}")[0] == "sea{ends_word}B: so"
+  for sign in "‘⸗\u{5be}\u{ff0d}⟨⟩<>.,".chars {
+    expect mistake_in(header + "\{*: sea{sign}B: so}").starts_with("4:9: expected |")
+  }
+}
+
 test "no label that's accepted after a | is taken for words when the | is mistyped" {
   first = "\{*: " + each("May", "May ", "May,", "“May”", "", "May\n")
   second = each("B", "BC", "B C", "B,C") + each("", " ", "\t", ",") + each(":}", ": June}")
@@ -312,6 +320,11 @@ test "punctuation has to follow its mark directly, and a second mark doesn't hid
     == "4:23: a stretch can't split a word or its punctuation; mark it at a space"
 }
 
+test "in closing up, a mark that can't be seen counts as a word" {
+  expect recovered("salt \{*: \u{ad} | B:}, and")[1] == "salt, and"
+  expect recovered("salt \{lost B},\u{ad} and")[0] == "salt ,\u{ad} and"
+}
+
 test "every copy that \{only} doesn't name omits its stretch" {
   expect recovered(`one {only B C} two {*: three | C: tree} {end only} four`)
     == ["one four", "one two three four", "one two tree four"]
@@ -350,6 +363,13 @@ test "mistakes inside a stretch" {
   expect mistake_in(
     header + each(`{omits A B C}       `, `{omits AB} {lost C} `) + each("x", `{*:}`)
   ) == "4:21: every copy is omitting or lost here, so none can have this text"
+}
+
+test "an unused * is blamed on a stretch even if the omitting copy is lost too" {
+  expect mistake_in(header + `{omits B} {lost B} {AC: x | *: y}`)
+    == "4:20: no copy that has this stretch is left to have the * reading"
+  expect mistake_in(header + `{only ABC}{lost B} {AC: x | *: y}`)
+    == "4:20: no surviving copy is left to have the * reading"
 }
 
 test "copies' letters that spell a stretch's mark are still a label" {
