@@ -1,6 +1,7 @@
 // Checks extracts of made-up texts, mostly against a printed edition that's cut as an editor would
 // cut it.
 import ./draft { Draft, Manuscript, Step, letters }
+import ./helpers { edition_of }
 import ./line_range { LineRange }
 import ./markup
 import ./reader
@@ -53,7 +54,7 @@ test "an extract is the whole edition, cut to its lines and the notes on them" (
   collated = markup.parse(draft_of(lines).text)
   count = collated.lines.size
   if count == 0 { return }
-  whole = report.render(collated, base, LineRange.all(count))
+  whole = edition_of(collated, base)
   first = 1 + Int(start) % count
   for last in first..=count + 1 {
     shown = LineRange.read("{first}-{last}")?.within(count) else panic("a range was refused")

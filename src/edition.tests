@@ -1,8 +1,8 @@
-import ./markup
+import ./helpers { parsed }
 
 // Returns the lines of the editions that are based on A, B and C.
 fn editions(body: Str) -> List<Text> {
-  collated = markup.parse("@copy A\n@copy B\n@copy C\n" + body)
+  collated = parsed(body)
   List.filled_by(3, base => {
     made = Edition(collated, base)
     List.filled_by(made.lines.size, index => made.line_text(index)).join("\n")

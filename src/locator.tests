@@ -1,7 +1,7 @@
 import ./draft { Word }
-import ./markup
+import ./helpers { parsed }
 
-fn locator_for(body: Str) -> Locator { Locator(Edition(markup.parse("@copy A\n" + body), 0)) }
+fn locator_for(body: Str) -> Locator { Locator(Edition(parsed(body, copies: "A"), 0)) }
 
 fn lemma_in(line: Str, from: Size, to: Size) -> Text {
   located = locator_for(line)

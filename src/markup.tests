@@ -1,15 +1,4 @@
-const header = "@copy A\n@copy B\n@copy C\n"
-
-// Returns the wording of A, B and C.
-fn recovered(body: Str) -> List<Text> {
-  parsed = parse(header + body)
-  List.filled_by(3, manuscript => copy parsed.recover(manuscript).trim_suffix("\n"))
-}
-
-fn mistake_in(text: Str) -> Text {
-  _ = parse(text) catch e { return "{e.line}:{e.column}: {e.message}" }
-  "no mistake"
-}
+import ./helpers { header, mistake_in, recovered }
 
 test "each copy has the common text and its own readings" {
   expect recovered(`We left {*: Venice | B: old Genoa} in {A, B: early | C:} May.`)

@@ -1,15 +1,13 @@
 // Checks both commands against made-up texts, in which each copy's wording is known.
 import ./draft { Draft, Manuscript, Part, Phrase, Step, Word, letters }
-import ./line_range { LineRange }
+import ./helpers { edition_of, parsed }
 import ./markup
 import ./reader { Page, StretchNote, outline }
-import ./report
 
 type SlipSize = Int where 0 <= it <= 3
 
-fn edition_of(drafted: Draft, base: Size) -> Page {
-  collated = markup.parse(drafted.text)
-  Page(report.render(collated, base, LineRange.all(collated.lines.size)))
+fn page_of(drafted: Draft, base: Size) -> Page {
+  Page(edition_of(markup.parse(drafted.text), base))
 }
 
 fn in_order(notes: [StretchNote]) -> List<StretchNote> {
@@ -22,7 +20,7 @@ fn check_recovery(drafted: Draft) {
 }
 
 fn check_rebuilding(drafted: Draft, base: Size) {
-  page = edition_of(drafted, base)
+  page = page_of(drafted, base)
   for index, letter in letters {
     expect outline(page.rebuild(letter)) == outline(drafted.pieces(index))
   }
@@ -78,12 +76,12 @@ test "a dash closes up over an omitted word, whatever else touches them" (
     ("{kept}—{places}", "to {kept}—go\n")
   }
 
-  collated = markup.parse("@copy A\n@copy B\nto {typed} go")
+  collated = parsed("to {typed} go", copies: "AB")
   expect collated.recover(1) == expected
 
   // Where punctuation is omitted next to the dash, the note quotes the word beyond it too.
   if (if is_mirrored { words.last() } else { words.first() }) == :sea {
-    expect report.render(collated, 0, LineRange.all(1)).ends_with("] om. B\n")
+    expect edition_of(collated, 0).ends_with("] om. B\n")
   }
 }
 
@@ -92,7 +90,7 @@ test "an edition brackets just the borrowed words, and says whose they are" (
   base: Manuscript,
 ) {
   drafted = Draft(steps)
-  expect edition_of(drafted, base).credits(letters[base]) == drafted.credits(base)
+  expect page_of(drafted, base).credits(letters[base]) == drafted.credits(base)
 }
 
 test "each run that copies omit has one note, which has none of the words that they've lost" (
@@ -100,15 +98,14 @@ test "each run that copies omit has one note, which has none of the words that t
   base: Manuscript,
 ) {
   drafted = Draft(steps)
-  expect in_order(edition_of(drafted, base).stretch_notes())
-    == in_order(drafted.stretch_notes(base))
+  expect in_order(page_of(drafted, base).stretch_notes()) == in_order(drafted.stretch_notes(base))
 }
 
 test "a copy is never left to agree inside a stretch that it omits" (
   steps: List<Step>,
   base: Manuscript,
 ) {
-  page = edition_of(Draft(steps), base)
+  page = page_of(Draft(steps), base)
   for letter in letters {
     expect page.said_inside_stretches(letter).all(wording => wording == "")
   }
@@ -116,7 +113,7 @@ test "a copy is never left to agree inside a stretch that it omits" (
 
 test "an edition has the editor's paragraphs" (steps: List<Step>, base: Manuscript) {
   drafted = Draft(steps)
-  expect edition_of(drafted, base).after_blank_rows == drafted.paragraph_starts()
+  expect page_of(drafted, base).after_blank_rows == drafted.paragraph_starts()
 }
 
 const spaces: List<Char> = "\t\u{a0}\u{1680}\u{2003}\u{2009}\u{202f}\u{205f}\u{3000}".char_list()
@@ -146,6 +143,6 @@ test "a text with a slip in it is read or refused, and never crashes" (
   collated = markup.parse(damaged.map(c => "{c}").join("")) catch _ { return }
   for index in 0..collated.manuscripts.size {
     _ = collated.recover(index)
-    _ = report.render(collated, index, LineRange.all(collated.lines.size))
+    _ = edition_of(collated, index)
   }
 }

@@ -1,9 +1,5 @@
 // Checks that signs never make two words of one, or one word of two.
-import ./line_range { LineRange }
-import ./markup
-import ./report
-
-const header = "@copy A\n@copy B\n"
+import ./helpers { edition_of, notes_on, parsed }
 
 table Apostrophe | text: Str {
   straight       | "'"
@@ -67,20 +63,13 @@ fn Spelling.typed(self) -> Text {
 
 type Word = Spelling where it is not :bracketed(_, _) | :letters(:one)
 
-fn edition_of(body: Str, base: Size) -> Text {
-  collated = markup.parse(header + body)
-  report.render(collated, base, LineRange.all(collated.lines.size))
-}
-
-fn notes_on(body: Str) -> Text { edition_of(body, 0).cut_text("Notes\n").1 else "" }
-
 test "no piece of a word is counted as an occurrence" (
   word: Word,
   apostrophe: Apostrophe,
   hyphen: Hyphen,
 ) {
   typed = word.typed().replace("'", apostrophe.text).replace("-", hyphen.text)
-  expect notes_on("{typed} \{A: a | B: one} a") == "1  a¹] one B\n"
+  expect notes_on("{typed} \{A: a | B: one} a", copies: "AB") == ["1  a¹] one B"]
 }
 
 test "a word is quoted and counted whole, whichever apostrophe and hyphen it has" (
@@ -90,8 +79,8 @@ test "a word is quoted and counted whole, whichever apostrophe and hyphen it has
   around: Brackets,
 ) {
   typed = word.typed().replace("'", apostrophe.text).replace("-", hyphen.text)
-  expect notes_on("{word.typed()} {around.open}‘\{A: {typed} | B: one}’{around.close}.")
-    == "1  {typed}²] one B\n"
+  body = "{word.typed()} {around.open}‘\{A: {typed} | B: one}’{around.close}."
+  expect notes_on(body, copies: "AB") == ["1  {typed}²] one B"]
 }
 
 // One of each sort that may be inside a word or a number, and one that never is.
@@ -117,9 +106,10 @@ test "two words stay two, whatever signs and omitted words are between them" {
   for second in signs {
     for third in signs {
       body = neighbor + layout.replace("2", second).replace("3", third) + neighbor
-      wording = markup.parse(header + body).recover(1)
+      collated = parsed(body, copies: "AB")
+      wording = collated.recover(1)
       expect not reads_as_one(neighbor, wording.trim_prefix(neighbor).trim_suffix("{neighbor}\n"))
-      expect edition_of(body, 1).contains("\n1  {wording}")
+      expect edition_of(collated, 1).contains("\n1  {wording}")
     }
   }
 }
