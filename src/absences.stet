@@ -152,7 +152,7 @@ fn absent_runs(sites: [Site], manuscript: Size, base: Size, why: Absence) -> Lis
       is_unbroken = false
     }
 
-    if why is :skipped and not site.has_text() { continue }
+    if why is :omitting and not site.has_text() { continue }
     if is_unbroken {
       runs[runs.size - 1].to = at + 1
     } else {

@@ -4,13 +4,13 @@ import ./collation { Absence, Reading }
 import ./tokens { Token }
 
 // A place has each manuscript's wording, or none for one that's absent.
-pub type Piece = plain(Text) | place(List<Text?>)
+pub type Piece = common(Text) | place(List<Text?>)
 
-// Returns the cluster's text if it has no place, and so is the same for every survivor.
-pub fn plain_text(pieces: [Piece]) -> Text? {
+// Returns the cluster's text if it has no place, and so is the same for every copy that's present.
+pub fn common_text(pieces: [Piece]) -> Text? {
   var whole = ""
   for piece in pieces {
-    :plain(text) = piece else return none
+    :common(text) = piece else return none
     whole.add(text)
   }
 
@@ -47,7 +47,7 @@ pub fn text_of(pieces: [Piece], manuscript: Size) -> Text? {
   var whole = ""
   for piece in pieces {
     match piece {
-      :plain(text) => whole.add(text)
+      :common(text) => whole.add(text)
       :place(wordings) => whole.add(try wordings[manuscript])
     }
   }

@@ -7,7 +7,7 @@ pub data Manuscript { letter: Char, description: Text }
 
 // Why a copy has no say in a passage: its pages are lost, or they're whole but it omits the
 // stretch.
-pub type Absence = lost | skipped
+pub type Absence = lost | omitting
 
 // A copy that omits a place's words reads no tokens there, which isn't the same as being absent.
 pub type Reading = absent(Absence) | reads(Frozen<List<Token>>)

@@ -2,8 +2,9 @@
 import ./collation { Absence, Reading }
 import ./tokens { Token }
 
-// What a copy has in place of the disputed words.
-pub type Variant = absent(Absence) | omits | reads(List<Token>)
+// What a copy has in place of the disputed words. One that reads nothing is present, and omits just
+// those words.
+pub type Variant = absent(Absence) | reads_nothing | reads(List<Token>)
 
 pub data Entry { variant: Variant, manuscripts: List<Size> }
 
@@ -25,7 +26,7 @@ spec fn is_true_of(variant: Variant, reading: Reading, printed: [Token], margins
   after = printed[printed.size - margins.after..]
   match variant {
     :absent(_) => false
-    :omits => wording.value == before + after
+    :reads_nothing => wording.value == before + after
     :reads(words) => wording.value == before + words + after
   }
 }
@@ -139,7 +140,7 @@ fn variant_of(reading: Reading, margins: Margins) -> Variant {
     :absent(why) => :absent(why)
     :reads(wording) => {
       disputed = margins.inside(wording.value)
-      if disputed.is_empty() { :omits } else { :reads(copy disputed) }
+      if disputed.is_empty() { :reads_nothing } else { :reads(copy disputed) }
     }
   }
 }

@@ -18,7 +18,7 @@ test "a lost copy makes no disagreement" { expect compared(["the sea", "?", "the
 test "copies that say the same are listed together, and lost ones apart from those that omit" {
   expect compared(["red", "old", "", "?", "red", "old"])?.entries == [
     Entry { variant: :reads(tokens.split("old")), manuscripts: [1, 5] },
-    Entry { variant: :omits, manuscripts: [2] },
+    Entry { variant: :reads_nothing, manuscripts: [2] },
     Entry { variant: :absent(:lost), manuscripts: [3] },
   ]
 }

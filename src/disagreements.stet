@@ -57,7 +57,7 @@ fn continues_omission(previous: Site, dispute: Dispute) -> Bool {
   earlier = previous.dispute else return false
   earlier.span.meets(dispute.span)
     and earlier.entries == dispute.entries
-    and dispute.entries.all(entry => entry.variant is :omits | :absent(_))
+    and dispute.entries.all(entry => entry.variant is :reads_nothing | :absent(_))
 }
 
 proof fn disagreement_is_true(note: Note, sites: [Site], base: Size, located: Locator) {

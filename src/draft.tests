@@ -41,7 +41,7 @@ pub type Phrase = List<Word> where it.size <= 4
 pub type Place = readings([Phrase; 3]) | omission(Word, Manuscript)
 
 // Parts are typed with no space between them.
-pub type Part = plain(Word) | place(Place)
+pub type Part = common(Word) | place(Place)
 pub type Parts = List<Part> where 2 <= it.size <= 4
 
 // Punctuation that may come directly after a mark.
@@ -104,12 +104,12 @@ pub fn Draft.new(steps: [Step]) -> Draft {
 
 fn Draft.apply(edit self, step: Step) {
   match step {
-    :common(word) => @type_parts([:plain(word)])
+    :common(word) => @type_parts([:common(word)])
     :place(place) => @type_parts([:place(place)])
     :touched_place(before, place, after) => {
       var parts: List<Part> = [:place(place)]
-      if before is some(word) { parts.insert(0, :plain(word)) }
-      if after is some(word) { parts.push(:plain(word)) }
+      if before is some(word) { parts.insert(0, :common(word)) }
+      if after is some(word) { parts.push(:common(word)) }
       @type_parts(parts)
     }
     :touching(parts) => @type_parts(parts)
@@ -170,14 +170,14 @@ fn Draft.is_omitting(self, index: Size) -> Bool {
 
 fn Part.text(self, index: Size) -> Text {
   match self {
-    :plain(word) => word.text
+    :common(word) => word.text
     :place(:readings(phrases)) => phrases[index].map(word => word.text).join(" ")
     :place(:omission(word, omitter)) => if index == omitter { "" } else { word.text }
   }
 }
 
 fn Part.markup(self, present: [Size]) -> Text {
-  if self is :plain(word) { return word.text }
+  if self is :common(word) { return word.text }
   readings =
     present.map(index => "{if index == present[0] { "*" } else { letters[index] }}: {@text(index)}")
   "\{{readings.join(" | ")}}"

@@ -18,38 +18,40 @@ pub fn on_lines(
   shown: LineRange,
 ) -> List<Note> {
   proved require made.is_of(collated) and located.is_of(made)
-  spec passages = list_sites(collated, made, located)
-  claim result == gather(collated, made, located).filter(note => note.is_on(shown))
-  claim if shown == LineRange.all(collated.lines.size) { result == gather(collated, made, located) }
+  spec sites = list_sites(collated, made, located)
+  spec all_notes = gather(sites, collated.manuscripts.size, made.base, located)
+  claim result == all_notes.filter(note => note.is_on(shown))
+  claim if shown == LineRange.all(collated.lines.size) { result == all_notes }
 
   // An absent copy never seems to have the words that are printed.
-  claim every at, passage in passages {
+  claim every at, site in sites {
     every manuscript in 0..collated.manuscripts.size {
       every why: Absence {
-        if passage.has_words_on(shown) and passage.lacks(manuscript, why) {
+        if site.has_words_on(shown) and site.lacks(manuscript, why) {
           any note in result { note.run.has(at) and note.says_absent(manuscript, why) }
         }
       }
     }
   }
 
-  prove every passage in passages {
+  prove every site in sites {
     every manuscript in 0..collated.manuscripts.size {
-      if passage.has_words_on(shown) and passage.lacks(manuscript, :skipped) {
-        passage.is_owed_note(manuscript, :skipped)
+      if site.has_words_on(shown) and site.lacks(manuscript, :omitting) {
+        site.is_owed_note(manuscript, :omitting)
       }
     }
   }
 
-  var notes = gather(collated, made, located)
+  var notes =
+    gather(list_sites(collated, made, located), collated.manuscripts.size, made.base, located)
   prove every note in notes {
-    every at, passage in passages {
-      if passage.has_words_on(shown) and note.run.has(at) and note.remark is :absence(_, _, _) {
+    every at, site in sites {
+      if site.has_words_on(shown) and note.run.has(at) and note.remark is :absence(_, _, _) {
         note.is_on(shown)
       }
     }
   } by {
-    located.lines_enclose(made, note.span, passage.span)
+    located.lines_enclose(made, note.span, site.span)
   }
 
   notes.retain(note => note.span.first_line < shown.to and shown.from <= note.span.last_line)

@@ -11,7 +11,7 @@ const max_char_bytes = 4
 
 const blanks = ascii_set(" ")
 const whitespace = ascii_set(" \n")
-const ends_plain_text = ascii_set(" \n\{}")
+const ends_common_text = ascii_set(" \n\{}")
 const ends_text_in_place = ascii_set(" \n\{}|:")
 const keyword_letters = ascii_set_where(c => c is 'a'..='z')
 
@@ -38,7 +38,7 @@ type Parser {
 
 // Fails with a scan.ParseError at the first mistake.
 pub fn parse(text: Str) -> Collation {
-  normalized = with_plain_spaces(text)
+  normalized = normalize_spaces(text)
   var parser = Parser { scanner: scan.new(normalized) }
   parser.refuse_control_characters()
   var starts_paragraph = false
@@ -67,17 +67,17 @@ pub fn parse(text: Str) -> Collation {
 }
 
 // An editor can't see which kind of space or line end she typed, so none may change the meaning.
-fn with_plain_spaces(text: Str) -> Text {
-  var plain = ""
+fn normalize_spaces(text: Str) -> Text {
+  var normalized = ""
   for c in text.replace("\r\n", "\n").chars {
     match c {
       '\u{feff}' => {}
-      '\n' | '\r' | '\u{2028}' | '\u{2029}' => plain.push('\n')
-      else => plain.push_char(if c.is_space() and not is_control(c) { ' ' } else { c })
+      '\n' | '\r' | '\u{2028}' | '\u{2029}' => normalized.push('\n')
+      else => normalized.push_char(if c.is_space() and not is_control(c) { ' ' } else { c })
     }
   }
 
-  plain
+  normalized
 }
 
 fn is_control(c: Char) -> Bool {
@@ -163,7 +163,7 @@ fn Parser.read_line(edit self) -> List<Passage> {
 // or place.
 fn Parser.is_at_closing_punctuation(self) -> Bool {
   var ahead = copy @scanner
-  text = read_text(edit ahead, ends_plain_text)
+  text = read_text(edit ahead, ends_common_text)
   touches_place = ahead.peek() == '{' and peek_mark(ahead) is none
   text.chars.first() is some(',' | '.' | ';' | ':' | '!' | '?' | '”' | '’' | ')' | ']')
     and not touches_place
@@ -174,7 +174,7 @@ fn Parser.is_at_closing_punctuation(self) -> Bool {
 spec fn fits(piece: Piece, manuscripts: [Manuscript], lost: [Char], open: Stretches) -> Bool {
   :place(wordings) = piece else return true
   wordings.size == manuscripts.size and every at, manuscript in manuscripts {
-    (wordings[at] is none) == (lost.has(manuscript.letter) or open.leave_out(manuscript.letter))
+    (wordings[at] is none) == (lost.has(manuscript.letter) or open.is_omitting(manuscript.letter))
   }
 }
 
@@ -189,7 +189,7 @@ fn Parser.read_cluster(edit self) -> List<Piece> {
       '{' if peek_mark(@scanner) is not none => break
       '{' => pieces.push(:place(@read_place()))
       '}' => fail @scanner.error(`this } closes nothing; for a brace in the text, write \}`)
-      else => pieces.push(:plain(read_text(edit @scanner, ends_plain_text)))
+      else => pieces.push(:common(read_text(edit @scanner, ends_common_text)))
     }
   }
 
@@ -232,7 +232,7 @@ fn Parser.last_tokens(self, manuscript: Size, most: Int) -> List<Token> {
 fn Parser.add_cluster(edit self, pieces: [Piece], closes_up: Bool) {
   proved require every piece in pieces { fits(piece, @collation.manuscripts, @lost, @stretches) }
 
-  if clusters.plain_text(pieces) is some(text) {
+  if clusters.common_text(pieces) is some(text) {
     var wording = tokens.split(text)
     if closes_up { wording[0].close_up_left() }
     @common.append(wording)
@@ -264,8 +264,8 @@ fn Parser.add_passage(edit self, take readings: List<Reading>) {
 
   // It shows a copy as omitting wherever a stretch says so, except where that copy is lost.
   proved require every at, manuscript in @collation.manuscripts {
-    (readings[at] is :absent(:skipped))
-      == (@stretches.leave_out(manuscript.letter) and not @lost.has(manuscript.letter))
+    (readings[at] is :absent(:omitting))
+      == (@stretches.is_omitting(manuscript.letter) and not @lost.has(manuscript.letter))
   }
 
   @passages.push(Passage { readings })
@@ -299,7 +299,7 @@ fn Parser.read_place(edit self) -> List<Text?> {
 
   _ = @scanner.eat("}")
   letters = @collation.letters()
-  omitting = letters.filter(letter => @stretches.leave_out(letter))
+  omitting = letters.filter(letter => @stretches.is_omitting(letter))
   positions = labels.assign(place_labels, letters, @lost, omitting) catch mistake {
     fail @scanner.error_at(start, mistake.message())
   }
@@ -412,7 +412,7 @@ fn ends_inside_word(text: Str) -> Bool {
 fn Parser.is_all_lost(self) -> Bool { @lost.size == @collation.manuscripts.size }
 
 fn Parser.absence_of(self, letter: Char) -> Absence? {
-  if @lost.has(letter) { :lost } else if @stretches.leave_out(letter) { :skipped } else { none }
+  if @lost.has(letter) { :lost } else if @stretches.is_omitting(letter) { :omitting } else { none }
 }
 
 fn Parser.absences(self) -> List<Absence?> {

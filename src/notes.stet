@@ -63,33 +63,35 @@ spec fn Note.is_true(self, sites: [Site], base: Size, located: Locator) -> Bool 
 
 // Returns the notes in the order of the text. Of those that begin together, losses come first, then
 // stretches, then disagreements.
-fn gather(collated: Collation, made: Edition, located: Locator) -> List<Note> {
-  proved require made.is_of(collated) and located.is_of(made)
-  spec passages = list_sites(collated, made, located)
+fn gather(sites: [Site], manuscript_count: Size, base: Size, located: Locator) -> List<Note> {
+  proved require are_consecutive(sites)
+  proved require every site in sites {
+    site.readings.size == manuscript_count and site.is_true(base, located)
+  }
 
   // No note says anything false. In particular, a lost copy is never said to omit.
-  claim every note in result { note.is_true(passages, made.base, located) }
+  claim every note in result { note.is_true(sites, base, located) }
 
   // Silence means agreement, so a copy that differs, is lost or omits a stretch is always named.
-  claim every at, passage in passages {
-    every manuscript in 0..collated.manuscripts.size {
-      if passage.lacks(manuscript, :lost) {
+  claim every at, site in sites {
+    every manuscript in 0..manuscript_count {
+      if site.lacks(manuscript, :lost) {
         any note in result { note.run.has(at) and note.says_absent(manuscript, :lost) }
       }
     }
   }
 
-  claim every at, passage in passages {
-    every manuscript in 0..collated.manuscripts.size {
-      if passage.is_owed_note(manuscript, :skipped) {
-        any note in result { note.run.has(at) and note.says_absent(manuscript, :skipped) }
+  claim every at, site in sites {
+    every manuscript in 0..manuscript_count {
+      if site.is_owed_note(manuscript, :omitting) {
+        any note in result { note.run.has(at) and note.says_absent(manuscript, :omitting) }
       }
     }
   }
 
-  claim every at, passage in passages {
-    every manuscript in 0..collated.manuscripts.size {
-      if passage.differs(manuscript, located.tokens) {
+  claim every at, site in sites {
+    every manuscript in 0..manuscript_count {
+      if site.differs(manuscript, located.tokens) {
         any note in result { note.run.has(at) and note.lists(manuscript) }
       }
     }
@@ -102,20 +104,19 @@ fn gather(collated: Collation, made: Edition, located: Locator) -> List<Note> {
       or result[at - 1].run.from <= result[at].run.from
   }
 
-  sites = list_sites(collated, made, located)
-  on_losses = absences(sites, collated.manuscripts.size, made.base, :lost)
-  on_stretches = absences(sites, collated.manuscripts.size, made.base, :skipped)
+  on_losses = absences(sites, manuscript_count, base, :lost)
+  on_stretches = absences(sites, manuscript_count, base, :omitting)
   on_disagreements = disagreements(sites)
-  prove every note in on_losses { note.is_true(sites, made.base, located) } by {
-    absence_is_true(note, sites, made.base, located)
+  prove every note in on_losses { note.is_true(sites, base, located) } by {
+    absence_is_true(note, sites, base, located)
   }
 
-  prove every note in on_stretches { note.is_true(sites, made.base, located) } by {
-    absence_is_true(note, sites, made.base, located)
+  prove every note in on_stretches { note.is_true(sites, base, located) } by {
+    absence_is_true(note, sites, base, located)
   }
 
-  prove every note in on_disagreements { note.is_true(sites, made.base, located) } by {
-    disagreement_is_true(note, sites, made.base, located)
+  prove every note in on_disagreements { note.is_true(sites, base, located) } by {
+    disagreement_is_true(note, sites, base, located)
   }
 
   spec unsorted_stretches = on_stretches

@@ -11,7 +11,7 @@ spec fn shown(passages: [Passage], manuscript: Int, starts_in_gap: Bool) -> [Tok
   before = passages[..passages.size - 1]
   earlier = shown(before, manuscript, starts_in_gap)
   if last.readings.get(manuscript) is some(:reads(words)) { return earlier + words.value }
-  if last.readings.get(manuscript) is some(:absent(:skipped)) { return earlier }
+  if last.readings.get(manuscript) is some(:absent(:omitting)) { return earlier }
   is_in_gap = if before.is_empty() { starts_in_gap } else { ends_lost(before, manuscript) }
   if is_in_gap { earlier } else { earlier + [tokens.gap] }
 }
@@ -85,7 +85,7 @@ fn Line.wording(self, manuscript: Size, edit is_in_gap: Bool) -> List<Token> {
     match reading {
       :reads(words) => wording.extend(words.value)
       :absent(:lost) => if not is_in_gap { wording.push(tokens.gap) }
-      :absent(:skipped) => {}
+      :absent(:omitting) => {}
     }
 
     is_in_gap = reading is :absent(:lost)

@@ -78,8 +78,8 @@ fn remark_text(note: Note, letters: [Char]) -> Text {
     :absence(:lost, manuscripts, none) => "lac. {names(manuscripts, letters)}"
     :absence(:lost, manuscripts, some(lender)) =>
       "lac. {names(manuscripts, letters)} (text from {letters[lender]})"
-    :absence(:skipped, manuscripts, none) => "om. {names(manuscripts, letters)} (whole stretch)"
-    :absence(:skipped, manuscripts, some(lender)) =>
+    :absence(:omitting, manuscripts, none) => "om. {names(manuscripts, letters)} (whole stretch)"
+    :absence(:omitting, manuscripts, some(lender)) =>
       "om. {names(manuscripts, letters)} (whole stretch, text from {letters[lender]})"
   }
 }
@@ -87,15 +87,15 @@ fn remark_text(note: Note, letters: [Char]) -> Text {
 // Lost copies come last. Copies that omit the whole stretch come just before them, and share their
 // "om." with any that omit only these words.
 fn arranged(entries: [Entry]) -> List<Entry> {
-  if not entries.any(entry => entry.variant is :absent(:skipped)) {
+  if not entries.any(entry => entry.variant is :absent(:omitting)) {
     return entries.sorted_by(entry => entry.variant is :absent(:lost))
   }
 
   omitting = entries
-    .filter(entry => entry.variant is :omits | :absent(:skipped))
+    .filter(entry => entry.variant is :reads_nothing | :absent(:omitting))
     .flat_map(entry => entry.manuscripts)
   entries.filter(entry => entry.variant is :reads(_))
-    + [Entry { variant: :omits, manuscripts: omitting.sorted() }]
+    + [Entry { variant: :reads_nothing, manuscripts: omitting.sorted() }]
     + entries.filter(entry => entry.variant is :absent(:lost))
 }
 
@@ -106,7 +106,7 @@ fn names(manuscripts: [Size], letters: [Char]) -> Text {
 fn variant_text(variant: Variant, is_addition: Bool) -> Text {
   match variant {
     :absent(:lost) => "lac."
-    :omits | :absent(:skipped) => "om."
+    :reads_nothing | :absent(:omitting) => "om."
     :reads(words) => if is_addition { "add. {cited(words)}" } else { cited(words) }
   }
 }

@@ -44,7 +44,7 @@ spec fn Site.is_restored_by(
   :reads(wording) = reading else return variant is :absent(why) and @lacks(manuscript, why)
   match variant {
     :absent(_) => false
-    :omits => wording.value == text[@span.from..from] + text[to..@span.to]
+    :reads_nothing => wording.value == text[@span.from..from] + text[to..@span.to]
     :reads(words) => wording.value == text[@span.from..from] + words + text[to..@span.to]
   }
 }

@@ -62,14 +62,16 @@ fn Token.as_seen(self) -> Text {
   for c in @text.chars {
     if unicode.is_default_ignorable(c) { continue }
     is_inside_word = @is_word() and not seen.is_empty()
-    seen.push_char(if is_inside_word or c is '’' | '\u{2010}' | '\u{2011}' { plain(c) } else { c })
+    seen.push_char(
+      if is_inside_word or c is '’' | '\u{2010}' | '\u{2011}' { unified(c) } else { c }
+    )
   }
 
   seen
 }
 
 // What a character stands for inside a word.
-fn plain(c: Char) -> Char {
+fn unified(c: Char) -> Char {
   match c {
     '’' | '‘' | '\u{2bc}' => '\''
     '\u{2010}' | '\u{2011}' | '⸗' | '\u{5be}' | '\u{ff0d}' => '-'
@@ -85,7 +87,7 @@ pub fn is_word_char(c: Char) -> Bool {
 // Unicode calls one of the apostrophes a letter.
 fn is_letter(c: Char) -> Bool {
   is_word_char(c)
-    and plain(c) != '\''
+    and unified(c) != '\''
     and unicode.category(c) is not :decimal_number | :letter_number | :other_number
 }
 
@@ -103,7 +105,7 @@ fn are_inside_word(before: Char, signs: [Char], after: Char) -> Bool {
     [] => true
     [','] => is_in_number
     ['.'] => is_in_number or (is_letter(before) and is_letter(after))
-    else => signs.filter(c => not is_bracket(c)).map(plain) is []
+    else => signs.filter(c => not is_bracket(c)).map(unified) is []
       | ['\'' | '-' | '·']
       | ['-', '\'']
       | ['\'', '-']
@@ -166,7 +168,7 @@ fn reach(word: [Char], signs: [Char], openers: [Char], closers: [Char]) -> Size 
     if awaited.last() == c {
       _ = awaited.pop()
       size = at + 1
-    } else if plain(c) is not '\'' | '-' {
+    } else if unified(c) is not '\'' | '-' {
       break
     }
   }
