@@ -4,6 +4,7 @@ import unicode
 import ./clusters { Piece }
 import ./collation { Absence, Collation, Line, Manuscript, Passage, Reading, has_readings_for }
 import ./labels { Label }
+import ./signs
 import ./stretches { Stretches }
 import ./tokens { Token }
 
@@ -401,11 +402,10 @@ fn Parser.refuse_label(self, reading_start: Size) {
   )
 }
 
-// Whether a letter after this text would surely be the end of a longer word, as after "king'". A
-// word may hold more signs than these, but "May.B:" and "⟨May⟩B:" are likelier to lack a |.
+// Whether a letter after this text would surely be the end of a longer word, as after "king'".
 fn ends_inside_word(text: Str) -> Bool {
   var ending = tokens.visible_chars(text.last_bytes(2 * max_char_bytes))
-  if ending.last() is some(sign) and "'’-\u{2010}\u{2011}·()[]".chars.has(sign) { _ = ending.pop() }
+  if ending.last() is some(sign) and signs.hides_label(sign) { _ = ending.pop() }
   ending.last() is some(c) and tokens.is_word_char(c)
 }
 

@@ -1,9 +1,6 @@
 // Splits wording into words and punctuation, and puts it together again.
 import unicode
-
-// Each bracket's partner is at the same position in the other list.
-const opening_brackets: List<Char> = "([⟨<".char_list()
-const closing_brackets: List<Char> = ")]⟩>".char_list()
+import ./signs { is_bracket }
 
 // Punctuation remembers which neighbors it touched, so that it's spaced properly whichever words a
 // copy has beside it.
@@ -44,8 +41,8 @@ pub fn key_in(line: [Token], at: Size) -> Text {
     0
   }
 
-  to = if line[at + 1..].find_where(other => other.is_word()) is some(signs) {
-    at + 1 + signs
+  to = if line[at + 1..].find_where(other => other.is_word()) is some(sign_count) {
+    at + 1 + sign_count
   } else {
     line.size
   }
@@ -62,21 +59,10 @@ fn Token.as_seen(self) -> Text {
   for c in @text.chars {
     if unicode.is_default_ignorable(c) { continue }
     is_inside_word = @is_word() and not seen.is_empty()
-    seen.push_char(
-      if is_inside_word or c is '’' | '\u{2010}' | '\u{2011}' { unified(c) } else { c }
-    )
+    seen.push_char(if is_inside_word or signs.looks_usual(c) { signs.usual_form(c) } else { c })
   }
 
   seen
-}
-
-// What a character stands for inside a word.
-fn unified(c: Char) -> Char {
-  match c {
-    '’' | '‘' | '\u{2bc}' => '\''
-    '\u{2010}' | '\u{2011}' | '⸗' | '\u{5be}' | '\u{ff0d}' => '-'
-    else => c
-  }
 }
 
 // Defined by what it leaves out, so that accents and a font's private signs count as letters.
@@ -87,11 +73,9 @@ pub fn is_word_char(c: Char) -> Bool {
 // Unicode calls one of the apostrophes a letter.
 fn is_letter(c: Char) -> Bool {
   is_word_char(c)
-    and unified(c) != '\''
+    and signs.role(c) is not :apostrophe
     and unicode.category(c) is not :decimal_number | :letter_number | :other_number
 }
-
-fn is_bracket(c: Char) -> Bool { opening_brackets.has(c) or closing_brackets.has(c) }
 
 pub fn visible_chars(text: Str) -> List<Char> {
   text.chars.filter(c => not unicode.is_default_ignorable(c))
@@ -99,16 +83,17 @@ pub fn visible_chars(text: Str) -> List<Char> {
 
 // Whether the signs between two letters or digits are inside a word, as in "k[ing]'s", "al-‘Aqaba",
 // "i.e" and "1,000".
-fn are_inside_word(before: Char, signs: [Char], after: Char) -> Bool {
+fn are_inside_word(before: Char, between: [Char], after: Char) -> Bool {
   is_in_number = before.is_digit() and after.is_digit()
-  match signs {
+  match between {
     [] => true
-    [','] => is_in_number
-    ['.'] => is_in_number or (is_letter(before) and is_letter(after))
-    else => signs.filter(c => not is_bracket(c)).map(unified) is []
-      | ['\'' | '-' | '·']
-      | ['-', '\'']
-      | ['\'', '-']
+    [sign] if signs.role(sign) is :comma => is_in_number
+    [sign] if signs.role(sign) is :full_stop =>
+      is_in_number or (is_letter(before) and is_letter(after))
+    else => between.filter(c => not is_bracket(c)).map(signs.role) is []
+      | [:apostrophe | :hyphen | :raised_dot]
+      | [:hyphen, :apostrophe]
+      | [:apostrophe, :hyphen]
   }
 }
 
@@ -141,9 +126,8 @@ fn mark_words(chars: [Char]) -> List<Bool> {
     inside = chars[word.from..word.to]
     var from = word.from, to = word.to
     if inside.any(is_bracket) {
-      before = chars[earliest..from].reversed()
-      from -= reach(inside.reversed(), before, closing_brackets, opening_brackets)
-      to += reach(inside, chars[to..latest], opening_brackets, closing_brackets)
+      from -= reach_left(inside, chars[earliest..from])
+      to += reach_right(inside, chars[to..latest])
     }
 
     for at in from..to { is_in_word[at] = true }
@@ -154,21 +138,30 @@ fn mark_words(chars: [Char]) -> List<Bool> {
 }
 
 // Returns how many of the signs after a word it takes in to close its own brackets.
-fn reach(word: [Char], signs: [Char], openers: [Char], closers: [Char]) -> Size {
+fn reach_right(word: [Char], after: [Char]) -> Size { reach(word, after, signs.closer_of) }
+
+// This is the mirror image. Read backward, "[t]he" meets its ] first, and then awaits a [.
+fn reach_left(word: [Char], before: [Char]) -> Size {
+  reach(word.reversed(), before.reversed(), signs.opener_of)
+}
+
+// Reads a word and then the signs beyond it, and returns how many of those it takes to find the
+// partners that its brackets await.
+fn reach(word: [Char], beyond: [Char], partner_ahead: fn(Char) -> Char?) -> Size {
   var awaited = List<Char>(), size: Size = 0
   for c in word {
-    if openers.find(c) is some(kind) {
-      awaited.push(closers[kind])
+    if partner_ahead(c) is some(partner) {
+      awaited.push(partner)
     } else if awaited.last() == c {
       _ = awaited.pop()
     }
   }
 
-  for at, c in signs {
+  for at, c in beyond {
     if awaited.last() == c {
       _ = awaited.pop()
       size = at + 1
-    } else if unified(c) is not '\'' | '-' {
+    } else if signs.role(c) is not :apostrophe | :hyphen {
       break
     }
   }
