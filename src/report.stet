@@ -1,5 +1,5 @@
 // Writes out an edition for a reader.
-import ./collation { Collation }
+import ./collation { Absence, Collation }
 import ./differences { Entry, Variant }
 import ./edition { Brackets, Edition, usual_brackets }
 import ./line_range { LineRange }
@@ -70,33 +70,58 @@ fn list_of_notes(collated: Collation, made: Edition, shown: LineRange) -> Text {
 
 fn remark_text(note: Note, letters: [Char]) -> Text {
   match note.remark {
-    :disagreement(entries) => arranged(entries)
-      .map(
-        entry => "{variant_text(entry.variant, note.span.is_point())} {names(entry.manuscripts, letters)}"
-      )
-      .join("; ")
-    :absence(:lost, manuscripts, none) => "lac. {names(manuscripts, letters)}"
-    :absence(:lost, manuscripts, some(lender)) =>
-      "lac. {names(manuscripts, letters)} (text from {letters[lender]})"
-    :absence(:omitting, manuscripts, none) => "om. {names(manuscripts, letters)} (whole stretch)"
-    :absence(:omitting, manuscripts, some(lender)) =>
-      "om. {names(manuscripts, letters)} (whole stretch, text from {letters[lender]})"
+    :disagreement(entries) => disagreement_text(entries, note.span.is_point(), letters)
+    :absence(why, manuscripts, lender) => absence_text(why, manuscripts, lender, letters)
   }
 }
 
-// Lost copies come last. Copies that omit the whole stretch come just before them, and share their
-// "om." with any that omit only these words.
+fn disagreement_text(entries: [Entry], is_addition: Bool, letters: [Char]) -> Text {
+  arranged(entries)
+    .map(entry => "{variant_text(entry.variant, is_addition)} {names(entry.manuscripts, letters)}")
+    .join("; ")
+}
+
+fn absence_text(why: Absence, manuscripts: [Size], lender: Size?, letters: [Char]) -> Text {
+  var text = "{abbreviation(why)} {names(manuscripts, letters)}", asides = List<Text>()
+  if why is :omitting { asides.push("whole stretch") }
+  if lender is some(manuscript) { asides.push("text from {letters[manuscript]}") }
+  if not asides.is_empty() { text.add(" ({asides.join(", ")})") }
+  text
+}
+
+table abbreviation(why: Absence) -> Str {
+  :lost     => "lac."
+  :omitting => "om."
+}
+
+// Where an entry comes in its note. Those of one rank are in the order of their first copies.
+table rank(variant: Variant, is_in_stretch: Bool) -> Int {
+  :reads(_)          | _     => 0
+  :reads_nothing     | false => 0
+  :reads_nothing     | true  => 1
+  :absent(:omitting) | _     => 1
+  :absent(:lost)     | _     => 2
+}
+
+fn is_omission(entry: Entry) -> Bool { entry.variant is :reads_nothing | :absent(:omitting) }
+
+// Puts the entries in order, with one "om." for the copies that omit the whole stretch and those
+// that omit only these words.
 fn arranged(entries: [Entry]) -> List<Entry> {
-  if not entries.any(entry => entry.variant is :absent(:omitting)) {
-    return entries.sorted_by(entry => entry.variant is :absent(:lost))
+  is_in_stretch = entries.any(entry => entry.variant is :absent(:omitting))
+  ranked = entries.sorted_by(entry => rank(entry.variant, is_in_stretch))
+  var merged = List<Entry>()
+  for entry in take ranked {
+    if is_omission(entry) and merged.last() is some(previous) and is_omission(previous) {
+      edit manuscripts = merged[merged.size - 1].manuscripts
+      manuscripts.extend(entry.manuscripts)
+      manuscripts.sort()
+    } else {
+      merged.push(entry)
+    }
   }
 
-  omitting = entries
-    .filter(entry => entry.variant is :reads_nothing | :absent(:omitting))
-    .flat_map(entry => entry.manuscripts)
-  entries.filter(entry => entry.variant is :reads(_))
-    + [Entry { variant: :reads_nothing, manuscripts: omitting.sorted() }]
-    + entries.filter(entry => entry.variant is :absent(:lost))
+  merged
 }
 
 fn names(manuscripts: [Size], letters: [Char]) -> Text {
@@ -105,8 +130,8 @@ fn names(manuscripts: [Size], letters: [Char]) -> Text {
 
 fn variant_text(variant: Variant, is_addition: Bool) -> Text {
   match variant {
-    :absent(:lost) => "lac."
-    :reads_nothing | :absent(:omitting) => "om."
+    :absent(why) => abbreviation(why)
+    :reads_nothing => "om."
     :reads(words) => if is_addition { "add. {cited(words)}" } else { cited(words) }
   }
 }
