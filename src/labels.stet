@@ -1,4 +1,5 @@
 // Decides which of a place's readings each copy has.
+import ./presence { Presence }
 
 // What stands before a reading's colon: some copies' letters, or * for all the others that are
 // present.
@@ -48,14 +49,10 @@ spec fn is_accounted_for(labels: [Label], letter: Char, is_absent: Bool) -> Bool
   any at in 0..labels.size { gives_only(labels, at, letter) }
 }
 
-spec fn is_well_marked(labels: [Label], letters: [Char], lost: [Char], omitting: [Char]) -> Bool {
-  every letter in letters {
-    is_accounted_for(labels, letter, lost.has(letter) or omitting.has(letter))
-  }
+spec fn is_well_marked(labels: [Label], letters: [Char], presence: Presence) -> Bool {
+  every letter in letters { is_accounted_for(labels, letter, presence.is_absent(letter)) }
     and every at in 0..labels.size {
-      any letter in letters {
-        not lost.has(letter) and not omitting.has(letter) and gives(labels, at, letter)
-      }
+      any letter in letters { not presence.is_absent(letter) and gives(labels, at, letter) }
     }
 }
 
@@ -84,15 +81,13 @@ fn find_reading(labels: [Label], letter: Char) -> Size {
 
 // Returns the position of each copy's reading among the labels, or none for a copy that's lost or
 // is omitting the stretch.
-pub fn assign(labels: [Label], letters: [Char], lost: [Char], omitting: [Char]) -> List<Size?> {
-  claim succeeds == is_well_marked(labels, letters, lost, omitting)
+pub fn assign(labels: [Label], letters: [Char], presence: Presence) -> List<Size?> {
+  claim succeeds == is_well_marked(labels, letters, presence)
   claim if succeeds { result.size == letters.size }
 
   // A lost or omitting copy has no reading, not even by *.
   claim if succeeds {
-    every i, letter in letters {
-      (result[i] is none) == (lost.has(letter) or omitting.has(letter))
-    }
+    every i, letter in letters { (result[i] is none) == presence.is_absent(letter) }
   }
 
   // Any other copy has the one reading that the editor gave it.
@@ -109,19 +104,18 @@ pub fn assign(labels: [Label], letters: [Char], lost: [Char], omitting: [Char]) 
 
   var positions = List<Size?>()
   for letter in letters {
-    if not lost.has(letter) and not omitting.has(letter) {
-      positions.push(find_reading(labels, letter))
-    } else if labels.any(label => label.names(letter)) {
-      if lost.has(letter) { fail Mistake.reading_while_lost(letter) }
-      fail Mistake.reading_while_omitting(letter)
-    } else {
-      positions.push(none)
+    match presence.absence_of(letter) {
+      none => positions.push(find_reading(labels, letter))
+      some(_) if not labels.any(label => label.names(letter)) => positions.push(none)
+      some(:lost) => fail Mistake.reading_while_lost(letter)
+      some(:omitting) => fail Mistake.reading_while_omitting(letter)
     }
   }
 
   for at in 0..labels.size {
     if not positions.has(at) {
-      fail if omitting.is_empty() { Mistake.unused_reading } else { Mistake.others_are_omitting }
+      is_in_stretch = letters.any(letter => presence.stretches.is_omitting(letter))
+      fail if is_in_stretch { Mistake.others_are_omitting } else { Mistake.unused_reading }
     }
   }
 

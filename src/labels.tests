@@ -2,7 +2,10 @@
 fn assigned(typed: Str, lost: Str = "", omitting: Str = "") -> List<Size?> {
   labels = typed.split('|')
     .map(label => if label == "*" { Label.others } else { Label.named(label.char_list()) })
-  assign(labels, ['A', 'B', 'C'], lost.char_list(), omitting.char_list())
+  var presence = Presence {}
+  for letter in lost.chars { presence.losses.lose(letter) }
+  for letter in omitting.chars { presence.stretches.omit(letter, 0) }
+  assign(labels, ['A', 'B', 'C'], presence)
 }
 
 test "a copy has the reading that names it, or else the one marked *" {

@@ -4,8 +4,10 @@ import unicode
 import ./clusters { Piece }
 import ./collation { Absence, Collation, Line, Manuscript, Passage, Reading, has_readings_for }
 import ./labels { Label }
+import ./losses
+import ./presence { Presence }
 import ./signs
-import ./stretches { Stretches }
+import ./stretches
 import ./tokens { Token }
 
 const max_char_bytes = 4
@@ -29,9 +31,7 @@ table Mark | subject: Str {
 type Parser {
   scanner: scan.Scanner,
   collation: Collation = Collation(),
-  stretches: Stretches = Stretches(),
-  lost: List<Char> = [],
-  newly_lost: List<Char> = [],   // those whose loss no passage shows yet
+  presence: Presence = Presence {},
   passages: List<Passage> = [],  // those of the current line
   common: List<Token> = [],      // what the copies that are present read since the last passage
 }
@@ -132,10 +132,7 @@ fn Parser.read_line(edit self) -> List<Passage> {
     start = @scanner.offset()
     closes_up = touches_mark and @is_at_closing_punctuation()
     if peek_mark(@scanner) is some(mark) {
-      @read_mark(mark) catch stretches.Mistake(mistake) {
-        fail @scanner.error_at(start, mistake.message())
-      }
-
+      @read_mark(mark)
       (touches_mark, last_mark) = (true, mark)
     } else if touches_text and not closes_up {
       fail @scanner.error(
@@ -149,7 +146,6 @@ fn Parser.read_line(edit self) -> List<Passage> {
       pieces = @read_cluster()
       @add_cluster(pieces, closes_up)
       @refuse_gap(pieces, start)
-      @newly_lost.clear()
       (touches_text, touches_mark) = (true, false)
     }
 
@@ -172,16 +168,16 @@ fn Parser.is_at_closing_punctuation(self) -> Bool {
 }
 
 // Whether a piece has a wording for just the copies that are neither lost nor omitting.
-spec fn fits(piece: Piece, manuscripts: [Manuscript], lost: [Char], open: Stretches) -> Bool {
+spec fn fits(piece: Piece, manuscripts: [Manuscript], presence: Presence) -> Bool {
   :place(wordings) = piece else return true
   wordings.size == manuscripts.size and every at, manuscript in manuscripts {
-    (wordings[at] is none) == (lost.has(manuscript.letter) or open.is_omitting(manuscript.letter))
+    (wordings[at] is none) == presence.is_absent(manuscript.letter)
   }
 }
 
 fn Parser.read_cluster(edit self) -> List<Piece> {
   claim if succeeds {
-    every piece in result { fits(piece, @collation.manuscripts, @lost, @stretches) }
+    every piece in result { fits(piece, @collation.manuscripts, @presence) }
   }
 
   var pieces = List<Piece>()
@@ -231,7 +227,7 @@ fn Parser.last_tokens(self, manuscript: Size, most: Int) -> List<Token> {
 }
 
 fn Parser.add_cluster(edit self, pieces: [Piece], closes_up: Bool) {
-  proved require every piece in pieces { fits(piece, @collation.manuscripts, @lost, @stretches) }
+  proved require every piece in pieces { fits(piece, @collation.manuscripts, @presence) }
 
   if clusters.common_text(pieces) is some(text) {
     var wording = tokens.split(text)
@@ -260,16 +256,18 @@ fn Parser.add_passage(edit self, take readings: List<Reading>) {
 
   // A passage shows a copy as lost just where the editor has marked it so.
   proved require every at, manuscript in @collation.manuscripts {
-    (readings[at] is :absent(:lost)) == @lost.has(manuscript.letter)
+    (readings[at] is :absent(:lost)) == @presence.losses.has(manuscript.letter)
   }
 
   // It shows a copy as omitting wherever a stretch says so, except where that copy is lost.
   proved require every at, manuscript in @collation.manuscripts {
     (readings[at] is :absent(:omitting))
-      == (@stretches.is_omitting(manuscript.letter) and not @lost.has(manuscript.letter))
+      == (@presence.stretches.is_omitting(manuscript.letter)
+        and not @presence.losses.has(manuscript.letter))
   }
 
   @passages.push(Passage { readings })
+  @presence.losses.set_all_shown()
 }
 
 // Editors use backslashes of their own, so one only escapes a character that means something here.
@@ -299,9 +297,7 @@ fn Parser.read_place(edit self) -> List<Text?> {
   }
 
   _ = @scanner.eat("}")
-  letters = @collation.letters()
-  omitting = letters.filter(letter => @stretches.is_omitting(letter))
-  positions = labels.assign(place_labels, letters, @lost, omitting) catch mistake {
+  positions = labels.assign(place_labels, @collation.letters(), @presence) catch mistake {
     fail @scanner.error_at(start, mistake.message())
   }
 
@@ -409,18 +405,14 @@ fn ends_inside_word(text: Str) -> Bool {
   ending.last() is some(c) and tokens.is_word_char(c)
 }
 
-fn Parser.is_all_lost(self) -> Bool { @lost.size == @collation.manuscripts.size }
-
-fn Parser.absence_of(self, letter: Char) -> Absence? {
-  if @lost.has(letter) { :lost } else if @stretches.is_omitting(letter) { :omitting } else { none }
-}
+fn Parser.is_all_lost(self) -> Bool { @presence.losses.count() == @collation.manuscripts.size }
 
 fn Parser.absences(self) -> List<Absence?> {
-  @collation.manuscripts.map(manuscript => @absence_of(manuscript.letter))
+  @collation.manuscripts.map(manuscript => @presence.absence_of(manuscript.letter))
 }
 
 fn Parser.is_all_absent(self) -> Bool {
-  @collation.manuscripts.all(manuscript => @absence_of(manuscript.letter) is not none)
+  @collation.manuscripts.all(manuscript => @presence.absence_of(manuscript.letter) is not none)
 }
 
 fn peek_mark(scanner: scan.Scanner) -> Mark? {
@@ -449,43 +441,40 @@ fn Parser.read_mark(edit self, mark: Mark) {
     )
   }
 
+  @follow(mark, letters, mark_start) catch e {
+    fail match e {
+      losses.Mistake(mistake) => @scanner.error_at(start, mistake.message())
+      stretches.Mistake(mistake) => @scanner.error_at(mark_start, mistake.message())
+    }
+  }
+}
+
+fn Parser.follow(edit self, mark: Mark, letters: [Char], mark_start: Size) {
   @end_common_passage()
   match mark {
-    :lost => for letter in letters { @lose(letter, start) }
-    :resumes => for letter in letters { @resume(letter, start) }
-    :omits => for letter in letters { @stretches.omit(letter, mark_start) }
-    :rejoins => for letter in letters { @stretches.rejoin(letter) }
-    :only => @stretches.begin_only(letters, mark_start)
-    :end => @stretches.end_only()
+    :lost => for letter in letters { @presence.losses.lose(letter) }
+    :resumes => for letter in letters { @resume(letter) }
+    :omits => for letter in letters { @presence.stretches.omit(letter, mark_start) }
+    :rejoins => for letter in letters { @presence.stretches.rejoin(letter) }
+    :only => @presence.stretches.begin_only(letters, mark_start)
+    :end => @presence.stretches.end_only()
   }
 }
 
-fn Parser.lose(edit self, letter: Char, start: Size) {
-  if @lost.has(letter) { fail @scanner.error_at(start, "{letter} is already lost") }
-  @lost.push(letter)
-  @newly_lost.push(letter)
-}
-
-fn Parser.resume(edit self, letter: Char, start: Size) {
-  if not @lost.has(letter) { fail @scanner.error_at(start, "{letter} isn't lost") }
-
+fn Parser.resume(edit self, letter: Char) {
   // The missing pages may have held words that no other copy has, so they get a passage.
-  if @newly_lost.has(letter) or @is_all_lost() {
-    @add_common_passage()
-    @newly_lost.clear()
-  }
-
-  @lost.retain(other => other != letter)
+  if @presence.losses.is_unshown(letter) or @is_all_lost() { @add_common_passage() }
+  @presence.losses.resume(letter)
 }
 
 fn Parser.refuse_unclosed_stretch(self) {
-  (start, mistake) = @stretches.first_unclosed() else return
+  (start, mistake) = @presence.stretches.first_unclosed() else return
   fail @scanner.error_at(start, mistake.message())
 }
 
 // A copy that breaks off after the last word still ends in a gap.
 fn Parser.record_final_loss(edit self) {
-  if @newly_lost.is_empty() { return }
+  if @presence.losses.are_all_shown() { return }
   @add_common_passage()
   @collation.extend_last_line(@passages)
 }

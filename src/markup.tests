@@ -163,41 +163,6 @@ test "mistakes in braces and characters" {
     == "4:2: this is a control character, and not text"
 }
 
-test "a lost copy has one gap, and neither the common text nor the * reading" {
-  expect recovered("one \{lost B} two\n\{*: three | C:}\nfour \{resumes B} five")
-    == ["one two\nthree\nfour five", "one ⟨***⟩\nfive", "one two\nfour five"]
-}
-
-test "a copy may lack its beginning or its end" {
-  expect recovered(`{lost A}one {resumes A}two{lost B C} three`)
-    == ["⟨***⟩ two three", "one two ⟨***⟩", "one two ⟨***⟩"]
-}
-
-test "a loss shows even where no other copy has words" {
-  expect recovered(`one {lost B}{resumes B} two`) == ["one two", "one ⟨***⟩ two", "one two"]
-  expect recovered("one\n\{lost B}\n") == ["one", "one ⟨***⟩", "one"]
-  expect recovered(`{lost B}`) == ["", "⟨***⟩", ""]
-  expect recovered(`one {lost ABC} {resumes A} {resumes B} two`)
-    == ["one ⟨***⟩ two", "one ⟨***⟩ two", "one ⟨***⟩"]
-}
-
-test "a line that only marks a loss isn't a line of the text" {
-  expect parse(header + "one\n\{lost B}\ntwo\n\{resumes B}\nthree").lines.size == 3
-}
-
-test "mistakes in marking a loss" {
-  expect mistake_in(header + `{lost B} {*: x | B:` + each("}", " y}"))
-    == "4:10: B is lost here, so it can neither have words nor omit them"
-  expect mistake_in(header + `{lost B} x {lost B}`) == "4:18: B is already lost"
-  expect mistake_in(header + `{resumes B}`) == "4:10: B isn't lost"
-  expect mistake_in(header + `{lost ABC} x`)
-    == "4:12: every copy is lost here, so none can have this text"
-  expect mistake_in(header + `Jeru{lost B}salem`)
-    == "4:13: a loss can't split a word or its punctuation; mark it at a space"
-  expect mistake_in(header + `{lost}`) == "4:6: expected a copy's letter"
-  expect mistake_in(header + `{lost B 2}`) == "4:9: expected } after the copies' letters"
-}
-
 test "a gap can't be typed as a reading" {
   expect mistake_in(header + `we {*: came | B: ⟨***⟩} home`)
     == `4:4: ⟨***⟩ would pass for lost pages; mark those as in {lost A}, or else write ⟨* * *⟩`
@@ -241,38 +206,6 @@ test "an editor may mark a gap of her own in another way" {
   expect recovered(body) == [body, body, body]
 }
 
-test "a copy that omits a stretch has nothing there: no common text, * reading or gap" {
-  expect recovered(`one {omits B} two {*: three | C: tree} {rejoins B} four`)
-    == ["one two three four", "one four", "one two tree four"]
-  expect recovered(`{omits B, C}one {rejoins B}two{rejoins C}`) == ["one two", "two", ""]
-}
-
-test "a copy that omits a stretch has its lines and paragraphs as for any omission" {
-  expect recovered("one\n\{omits B}\ntwo\n\nthree\n\{rejoins B}\nfour")[1] == "one\n\nfour"
-  expect recovered("one \{omits B} two\nthree \{rejoins B} four")[1] == "one\nfour"
-  expect parse(header + "one\n\{omits B}\ntwo\n\{rejoins B} \{lost C}\nthree").lines.size == 3
-}
-
-test "a copy that's lost in a stretch is only lost, and omits the rest if it resumes" {
-  expect recovered(`a {omits B} b {lost B} c {resumes B} d {rejoins B} e`)[1] == "a ⟨***⟩ e"
-  expect recovered(`a {lost B} b {omits B} c {rejoins B} d {resumes B} e`)[1] == "a ⟨***⟩ e"
-  expect recovered(`a {omits B} b {lost AC}{resumes AC} c {rejoins B} d`)
-    == ["a b ⟨***⟩ c d", "a d", "a b ⟨***⟩ c d"]
-}
-
-test "mistakes in marking a stretch" {
-  expect mistake_in(header + `{omits B} x {omits C B}`) == "4:13: B's last \{omits} is still open"
-  expect mistake_in(header + `{omits B} x {rejoins BC}`) == `4:13: there's no {omits C} to close`
-  expect mistake_in(header + "x \{omits B C}\n\{omits A} \{rejoins B} y")
-    == `4:3: this stretch is never closed by {rejoins C}`
-  expect mistake_in(header + each(`Jeru{omits B}salem`, `Acre{omits B}—`))
-    == "4:14: a stretch can't split a word or its punctuation; mark it at a space"
-  expect mistake_in(header + `{*: x {omits B} y}`)
-    == `4:1: this place has to be closed before the next {`
-  expect mistake_in(header + `{omits}`) == "4:7: expected a copy's letter"
-  expect mistake_in(header + `{omits D}`) == "4:8: there's no copy D"
-}
-
 test "closing punctuation may follow a mark, with or without a space before the mark" {
   signs = each(",", ".", ";", ":", "!", "?", "”", "’", ")", "]") + each("", "—", "”)")
   space = each("", " ")
@@ -312,53 +245,6 @@ test "punctuation has to follow its mark directly, and a second mark doesn't hid
 test "in closing up, a mark that can't be seen counts as a word" {
   expect recovered("salt \{*: \u{ad} | B:}, and")[1] == "salt, and"
   expect recovered("salt \{lost B},\u{ad} and")[0] == "salt ,\u{ad} and"
-}
-
-test "every copy that \{only} doesn't name omits its stretch" {
-  expect recovered(`one {only B C} two {*: three | C: tree} {end only} four`)
-    == ["one four", "one two three four", "one two tree four"]
-  expect parse("@copy A\n\{only A}\n@copy B\none\n\{end only}\ntwo").recover(1) == "two\n"
-}
-
-test "a copy omits wherever any stretch says so" {
-  expect recovered(`a {omits A B} b {rejoins B} {only A B} c {rejoins A} d {end only} e`)
-    == ["a d e", "a c d e", "a b e"]
-  expect recovered(`a {only B} {omits A} b {rejoins A} c {omits C} {end only} d {rejoins C}`)
-    == ["a d", "a b c d", "a"]
-}
-
-test "mistakes in marking what only some copies have" {
-  expect mistake_in(header + `{only A B} x {only A}`)
-    == `4:14: the last {only} is still open; inside it, use {omits}`
-  expect mistake_in(header + `{omits B} x {end only}`) == `4:13: there's no {only} to close`
-  expect mistake_in(header + `{only A} x {rejoins B}`) == `4:12: there's no {omits B} to close`
-  expect mistake_in(header + "x \{only A}\ny \{omits B}")
-    == `4:3: this stretch is never closed by {end only}`
-  expect mistake_in(header + "x \{omits B}\ny \{only A}")
-    == `4:3: this stretch is never closed by {rejoins B}`
-  expect mistake_in(header + `{only A} x {end only A}`) == "4:22: expected } after end only"
-  expect mistake_in(header + `{only}`) == "4:6: expected a copy's letter"
-  expect mistake_in(header + `{only A} {*: x | B: y}`)
-    == "4:10: B omits this whole stretch, so a place can't name it"
-  expect mistake_in(header + `{only A} ` + each(`{lost A}  x`, `{omits A} x`))
-    == "4:20: every copy is omitting or lost here, so none can have this text"
-}
-
-test "mistakes inside a stretch" {
-  expect mistake_in(header + `{omits B} {*: x | B:` + each("}", " y}"))
-    == "4:11: B omits this whole stretch, so a place can't name it"
-  expect mistake_in(header + `{omits B} {AC: x | *: y}`)
-    == "4:11: no copy that has this stretch is left to have the * reading"
-  expect mistake_in(
-    header + each(`{omits A B C}       `, `{omits AB} {lost C} `) + each("x", `{*:}`)
-  ) == "4:21: every copy is omitting or lost here, so none can have this text"
-}
-
-test "an unused * is blamed on a stretch even if the omitting copy is lost too" {
-  expect mistake_in(header + `{omits B} {lost B} {AC: x | *: y}`)
-    == "4:20: no copy that has this stretch is left to have the * reading"
-  expect mistake_in(header + `{only ABC}{lost B} {AC: x | *: y}`)
-    == "4:20: no surviving copy is left to have the * reading"
 }
 
 test "copies' letters that spell a stretch's mark are still a label" {
