@@ -1,32 +1,21 @@
 // Reads the editor's marked text. README.md describes the format.
 import scan
 import unicode
+import ./characters
 import ./clusters { Piece }
 import ./collation { Absence, Collation, Line, Manuscript, Passage, Reading, has_readings_for }
 import ./labels { Label }
 import ./losses
+import ./marks { Keyword, Mark }
 import ./presence { Presence }
+import ./scanning { blanks, ends_common_text, whitespace }
 import ./signs
 import ./stretches
 import ./tokens { Token }
 
 const max_char_bytes = 4
 
-const blanks = ascii_set(" ")
-const whitespace = ascii_set(" \n")
-const ends_common_text = ascii_set(" \n\{}")
 const ends_text_in_place = ascii_set(" \n\{}|:")
-const keyword_letters = ascii_set_where(c => c is 'a'..='z')
-
-// The keywords of `{lost B}` and the other marks, and what each begins or ends.
-table Mark | subject: Str {
-  lost     | "loss"
-  resumes  | "loss"
-  omits    | "stretch"
-  rejoins  | "stretch"
-  only     | "stretch"
-  end      | "stretch"
-}
 
 type Parser {
   scanner: scan.Scanner,
@@ -39,9 +28,9 @@ type Parser {
 
 // Fails with a scan.ParseError at the first mistake.
 pub fn parse(text: Str) -> Collation {
-  normalized = normalize_spaces(text)
+  normalized = characters.normalize_spaces(text)
   var parser = Parser { scanner: scan.new(normalized) }
-  parser.refuse_control_characters()
+  characters.refuse_controls(parser.scanner)
   var starts_paragraph = false
   while not parser.scanner.is_at_end() {
     parser.scanner.skip_while(blanks)
@@ -65,32 +54,6 @@ pub fn parse(text: Str) -> Collation {
   parser.refuse_unclosed_stretch()
   parser.record_final_loss()
   take parser.collation
-}
-
-// An editor can't see which kind of space or line end she typed, so none may change the meaning.
-fn normalize_spaces(text: Str) -> Text {
-  var normalized = ""
-  for c in text.replace("\r\n", "\n").chars {
-    match c {
-      '\u{feff}' => {}
-      '\n' | '\r' | '\u{2028}' | '\u{2029}' => normalized.push('\n')
-      else => normalized.push_char(if c.is_space() and not is_control(c) { ' ' } else { c })
-    }
-  }
-
-  normalized
-}
-
-fn is_control(c: Char) -> Bool {
-  (c < ' ' and c is not '\t' | '\n') or c is '\u{7f}'..='\u{9f}'
-}
-
-fn Parser.refuse_control_characters(self) {
-  var ahead = copy @scanner
-  _ = ahead.eat_chars_while(c => not is_control(c))
-  if not ahead.is_at_end() {
-    fail ahead.error("this is a control character, and not text")
-  }
 }
 
 fn Parser.expect_copies(self) {
@@ -127,11 +90,11 @@ fn Parser.read_declaration(edit self) {
 
 fn Parser.read_line(edit self) -> List<Passage> {
   @expect_copies()
-  var touches_text = false, touches_mark = false, last_mark = Mark.lost
+  var touches_text = false, touches_mark = false, last_mark = Keyword.lost
   while @scanner.peek() is some(next) and next != '\n' {
     start = @scanner.offset()
     closes_up = touches_mark and @is_at_closing_punctuation()
-    if peek_mark(@scanner) is some(mark) {
+    if marks.peek(@scanner) is some(mark) {
       @read_mark(mark)
       (touches_mark, last_mark) = (true, mark)
     } else if touches_text and not closes_up {
@@ -160,8 +123,8 @@ fn Parser.read_line(edit self) -> List<Passage> {
 // or place.
 fn Parser.is_at_closing_punctuation(self) -> Bool {
   var ahead = copy @scanner
-  text = read_text(edit ahead, ends_common_text)
-  touches_place = ahead.peek() == '{' and peek_mark(ahead) is none
+  text = scanning.read_text(edit ahead, ends_common_text)
+  touches_place = ahead.peek() == '{' and marks.peek(ahead) is none
   text.chars.first() is some(',' | '.' | ';' | ':' | '!' | '?' | '”' | '’' | ')' | ']')
     and not touches_place
     and not text.chars.any(tokens.is_word_char)
@@ -183,10 +146,10 @@ fn Parser.read_cluster(edit self) -> List<Piece> {
   var pieces = List<Piece>()
   while @scanner.peek_byte() is some(next) and not whitespace.has(next) {
     match next {
-      '{' if peek_mark(@scanner) is not none => break
+      '{' if marks.peek(@scanner) is not none => break
       '{' => pieces.push(:place(@read_place()))
       '}' => fail @scanner.error(`this } closes nothing; for a brace in the text, write \}`)
-      else => pieces.push(:common(read_text(edit @scanner, ends_common_text)))
+      else => pieces.push(:common(scanning.read_text(edit @scanner, ends_common_text)))
     }
   }
 
@@ -270,20 +233,6 @@ fn Parser.add_passage(edit self, take readings: List<Reading>) {
   @presence.losses.set_all_shown()
 }
 
-// Editors use backslashes of their own, so one only escapes a character that means something here.
-fn read_text(edit scanner: scan.Scanner, ends: AsciiSet) -> Text {
-  var text = ""
-  while scanner.peek_byte() is some(next) and not ends.has(next) {
-    if next == '\\' and scanner.rest.get(1) is some('{' | '}' | '|' | ':' | '\\' | '#' | '@') {
-      _ = scanner.next()
-    }
-
-    text.push_char(scanner.next() else panic("a character was just seen"))
-  }
-
-  text
-}
-
 // Reads `{A: one | B C: another}`, and returns each manuscript's wording, or none if it's
 // absent.
 fn Parser.read_place(edit self) -> List<Text?> {
@@ -325,33 +274,13 @@ fn Parser.read_label(edit self) -> Label {
   }
 
   // Without this look ahead, the words of a reading with no label would be taken for letters.
-  if ahead.eat_chars_while(is_in_label).is_empty() or not ahead.eat(":") {
+  if ahead.eat_chars_while(scanning.is_in_label).is_empty() or not ahead.eat(":") {
     fail @scanner.error("a reading begins with its copies and a colon, as in \"A B:\" or \"*:\"")
   }
 
-  letters = @read_letters()
+  letters = scanning.read_letters(edit @scanner, @collation.letters())
   _ = @scanner.eat(":")
   :named(letters)
-}
-
-fn separates_letters(c: Char) -> Bool { c is ' ' | ',' }
-
-fn is_in_label(c: Char) -> Bool { unicode.is_letter(c) or separates_letters(c) }
-
-// Reads the letters of one or more copies, written as "AB", "A B" or "A, B".
-fn Parser.read_letters(edit self) -> List<Char> {
-  var letters = List<Char>()
-  _ = @scanner.eat_chars_while(separates_letters)
-  while @scanner.peek() is some(letter) and unicode.is_letter(letter) {
-    if not @collation.letters().has(letter) { fail @scanner.error("there's no copy {letter}") }
-    if letters.has(letter) { fail @scanner.error("{letter} is named twice") }
-    letters.push(letter)
-    _ = @scanner.next()
-    _ = @scanner.eat_chars_while(separates_letters)
-  }
-
-  if letters.is_empty() { fail @scanner.error("expected a copy's letter") }
-  letters
 }
 
 // Reads up to the | or } that ends a reading. A line break in it is only a space.
@@ -370,11 +299,11 @@ fn Parser.read_wording(edit self, place_start: Size) -> Text {
     }
 
     if next is some('|' | '}') { return words.join(" ") }
-    var word = read_text(edit @scanner, ends_text_in_place)
+    var word = scanning.read_text(edit @scanner, ends_text_in_place)
     while @scanner.peek() == ':' {
       @refuse_label(start)
       _ = @scanner.next()
-      word.add(":{read_text(edit @scanner, ends_text_in_place)}")
+      word.add(":{scanning.read_text(edit @scanner, ends_text_in_place)}")
     }
 
     words.push(word)
@@ -384,7 +313,8 @@ fn Parser.read_wording(edit self, place_start: Size) -> Text {
 // Looks back from a colon in a reading. If a forgotten | went unnoticed, `{*: May B: June}` would
 // give every copy "May B: June".
 fn Parser.refuse_label(self, reading_start: Size) {
-  (typed, _) = unicode.split_suffix_where(@scanner.text_since(reading_start), separates_letters)
+  (typed, _) =
+    unicode.split_suffix_where(@scanner.text_since(reading_start), scanning.separates_letters)
   (before, name) = unicode.split_suffix_where(typed, c => c == '*' or @collation.letters().has(c))
   first = name.char_list().first() else return
 
@@ -415,48 +345,24 @@ fn Parser.is_all_absent(self) -> Bool {
   @collation.manuscripts.all(manuscript => @presence.absence_of(manuscript.letter) is not none)
 }
 
-fn peek_mark(scanner: scan.Scanner) -> Mark? {
-  var ahead = copy scanner
-  if not ahead.eat("\{") { return none }
-  mark = try Mark.from_name(ahead.eat_word(keyword_letters))
-  if mark is :lost | :resumes { return mark }
-  if mark is :end and ahead.eat_word(keyword_letters) != "only" { return none }
-
-  // Copies may be named by small letters, so `{omits: …}` is a place.
-  _ = ahead.eat_chars_while(is_in_label)
-  if ahead.eat(":") { none } else { mark }
-}
-
-fn Parser.read_mark(edit self, mark: Mark) {
-  mark_start = @scanner.offset()
-  @scanner.expect_token("\{")
-  @scanner.expect_token(mark.name)
-  if mark is :end { @scanner.expect_token("only") }
-  @scanner.skip_while(blanks)
-  start = @scanner.offset()
-  letters = if mark is :end { List<Char>() } else { @read_letters() }
-  if not @scanner.eat("}") {
-    fail @scanner.error(
-      "expected } after {if mark is :end { "end only" } else { "the copies' letters" }}"
-    )
-  }
-
-  @follow(mark, letters, mark_start) catch e {
+fn Parser.read_mark(edit self, keyword: Keyword) {
+  mark = marks.read(edit @scanner, keyword, @collation.letters())
+  @follow(mark) catch e {
     fail match e {
-      losses.Mistake(mistake) => @scanner.error_at(start, mistake.message())
-      stretches.Mistake(mistake) => @scanner.error_at(mark_start, mistake.message())
+      losses.Mistake(mistake) => @scanner.error_at(mark.letters_start, mistake.message())
+      stretches.Mistake(mistake) => @scanner.error_at(mark.start, mistake.message())
     }
   }
 }
 
-fn Parser.follow(edit self, mark: Mark, letters: [Char], mark_start: Size) {
+fn Parser.follow(edit self, mark: Mark) {
   @end_common_passage()
-  match mark {
-    :lost => for letter in letters { @presence.losses.lose(letter) }
-    :resumes => for letter in letters { @resume(letter) }
-    :omits => for letter in letters { @presence.stretches.omit(letter, mark_start) }
-    :rejoins => for letter in letters { @presence.stretches.rejoin(letter) }
-    :only => @presence.stretches.begin_only(letters, mark_start)
+  match mark.keyword {
+    :lost => for letter in mark.letters { @presence.losses.lose(letter) }
+    :resumes => for letter in mark.letters { @resume(letter) }
+    :omits => for letter in mark.letters { @presence.stretches.omit(letter, mark.start) }
+    :rejoins => for letter in mark.letters { @presence.stretches.rejoin(letter) }
+    :only => @presence.stretches.begin_only(mark.letters, mark.start)
     :end => @presence.stretches.end_only()
   }
 }

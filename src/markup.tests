@@ -56,20 +56,6 @@ test "lines and paragraphs are kept, but not comments or lines that a copy omits
   expect recovered(body)[1] == "one\ntwo too\n\nfour"
 }
 
-test "a line may end in any system's way" {
-  text = "@copy A\none\ntwo\n".replace("\n", each("\n", "\r\n", "\r"))
-  expect parse(text).recover(0) == "one\ntwo\n"
-}
-
-test "a no-break space isn't a reading, or a line" {
-  expect recovered("the \{*: red | B:\u{a0}} sea")[1] == "the sea"
-  expect parse(header + "one\n\u{a0}\ntwo").lines.size == 2
-}
-
-test "a byte-order mark, left where two files were joined, doesn't make text of a comment" {
-  expect recovered("one\n\u{feff}# part 2\ntwo")[0] == "one\ntwo"
-}
-
 test "a place may be typed over several lines" {
   expect recovered("to \{A: the\n  sea\n | BC: land\n} at last")
     == ["to the sea at last", "to land at last", "to land at last"]
@@ -152,15 +138,13 @@ test "a word that only ends in a copy's letter may have a colon" {
   expect parse("@copy a\n@copy s\n@copy A\n\{*: {wording} so}").recover(0) == "{wording} so\n"
 }
 
-test "mistakes in braces and characters" {
+test "mistakes in braces" {
   expect mistake_in(header + each("a \{*: x", "a \{*: x\n\ny}"))
     == "4:3: this place has no closing }"
   expect mistake_in(header + `{*: x {*: y}}`)
     == `4:1: this place has to be closed before the next {`
   expect mistake_in(header + "A: x | B: y}")
     == `4:12: this } closes nothing; for a brace in the text, write \}`
-  expect mistake_in(header + each("a\u{1b}[2J", "a\u{7f}", "é\u{9b}2J", "a\u{c}", "a\u{85}"))
-    == "4:2: this is a control character, and not text"
 }
 
 test "a gap can't be typed as a reading" {
@@ -245,13 +229,4 @@ test "punctuation has to follow its mark directly, and a second mark doesn't hid
 test "in closing up, a mark that can't be seen counts as a word" {
   expect recovered("salt \{*: \u{ad} | B:}, and")[1] == "salt, and"
   expect recovered("salt \{lost B},\u{ad} and")[0] == "salt ,\u{ad} and"
-}
-
-test "copies' letters that spell a stretch's mark are still a label" {
-  label = each("omits", "rejoins", "omits B", "only", "only B", "end")
-  copies = "Bomitsrejnlyd".char_list().map(letter => "@copy {letter}\n").join("")
-  parsed = parse(copies + "\{{label}: x | *: y}")
-  for index, letter in parsed.letters() {
-    expect parsed.recover(index) == if label.chars.has(letter) { "x\n" } else { "y\n" }
-  }
 }
