@@ -4,18 +4,13 @@ import unicode
 import ./characters
 import ./clusters { Piece }
 import ./collation { Absence, Collation, Line, Manuscript, Passage, Reading, has_readings_for }
-import ./labels { Label }
 import ./losses
 import ./marks { Keyword, Mark }
+import ./places
 import ./presence { Presence }
 import ./scanning { blanks, ends_common_text, whitespace }
-import ./signs
 import ./stretches
 import ./tokens { Token }
-
-const max_char_bytes = 4
-
-const ends_text_in_place = ascii_set(" \n\{}|:")
 
 type Parser {
   scanner: scan.Scanner,
@@ -147,7 +142,7 @@ fn Parser.read_cluster(edit self) -> List<Piece> {
   while @scanner.peek_byte() is some(next) and not whitespace.has(next) {
     match next {
       '{' if marks.peek(@scanner) is not none => break
-      '{' => pieces.push(:place(@read_place()))
+      '{' => pieces.push(:place(places.read(edit @scanner, @collation.letters(), @presence)))
       '}' => fail @scanner.error(`this } closes nothing; for a brace in the text, write \}`)
       else => pieces.push(:common(scanning.read_text(edit @scanner, ends_common_text)))
     }
@@ -231,108 +226,6 @@ fn Parser.add_passage(edit self, take readings: List<Reading>) {
 
   @passages.push(Passage { readings })
   @presence.losses.set_all_shown()
-}
-
-// Reads `{A: one | B C: another}`, and returns each manuscript's wording, or none if it's
-// absent.
-fn Parser.read_place(edit self) -> List<Text?> {
-  start = @scanner.offset()
-  _ = @scanner.eat("\{")
-  var place_labels = List<Label>(), wordings = List<Text>()
-  loop {
-    place_labels.push(@read_label())
-    wordings.push(@read_wording(start))
-    if not @scanner.eat("|") { break }
-  }
-
-  _ = @scanner.eat("}")
-  positions = labels.assign(place_labels, @collation.letters(), @presence) catch mistake {
-    fail @scanner.error_at(start, mistake.message())
-  }
-
-  positions.map(position => position.map(at => wordings[at]))
-}
-
-// Skips the spaces, line breaks and comments inside a place. Returns whether it passed a blank
-// line.
-fn Parser.skip_space(edit self) -> Bool {
-  var passed_blank_line = false
-  loop {
-    line_breaks = @scanner.eat_while(whitespace).count("\n")
-    if line_breaks > 1 { passed_blank_line = true }
-    if line_breaks == 0 or @scanner.peek() != '#' { return passed_blank_line }
-    _ = @scanner.eat_until('\n')
-  }
-}
-
-fn Parser.read_label(edit self) -> Label {
-  _ = @skip_space()
-  var ahead = copy @scanner
-  if ahead.eat_token("*") and ahead.eat_token(":") {
-    @scanner = ahead
-    return :others
-  }
-
-  // Without this look ahead, the words of a reading with no label would be taken for letters.
-  if ahead.eat_chars_while(scanning.is_in_label).is_empty() or not ahead.eat(":") {
-    fail @scanner.error("a reading begins with its copies and a colon, as in \"A B:\" or \"*:\"")
-  }
-
-  letters = scanning.read_letters(edit @scanner, @collation.letters())
-  _ = @scanner.eat(":")
-  :named(letters)
-}
-
-// Reads up to the | or } that ends a reading. A line break in it is only a space.
-fn Parser.read_wording(edit self, place_start: Size) -> Text {
-  start = @scanner.offset()
-  var words = List<Text>()
-  loop {
-    ends_paragraph = @skip_space()
-    next = @scanner.peek()
-    if ends_paragraph or next is none {
-      fail @scanner.error_at(place_start, "this place has no closing }")
-    }
-
-    if next == '{' {
-      fail @scanner.error_at(place_start, "this place has to be closed before the next \{")
-    }
-
-    if next is some('|' | '}') { return words.join(" ") }
-    var word = scanning.read_text(edit @scanner, ends_text_in_place)
-    while @scanner.peek() == ':' {
-      @refuse_label(start)
-      _ = @scanner.next()
-      word.add(":{scanning.read_text(edit @scanner, ends_text_in_place)}")
-    }
-
-    words.push(word)
-  }
-}
-
-// Looks back from a colon in a reading. If a forgotten | went unnoticed, `{*: May B: June}` would
-// give every copy "May B: June".
-fn Parser.refuse_label(self, reading_start: Size) {
-  (typed, _) =
-    unicode.split_suffix_where(@scanner.text_since(reading_start), scanning.separates_letters)
-  (before, name) = unicode.split_suffix_where(typed, c => c == '*' or @collation.letters().has(c))
-  first = name.char_list().first() else return
-
-  // A capital after a small letter, as in "MayB", begins a word of its own.
-  (_, small_letters) = unicode.split_suffix_where(before, unicode.is_lower)
-  starts_word = unicode.is_upper(first) and not small_letters.is_empty()
-  if ends_inside_word(before) and not starts_word { return }
-  fail @scanner.error_at(
-    reading_start + before.size,
-    `expected | before this reading; for a colon in the text, write \:`,
-  )
-}
-
-// Whether a letter after this text would surely be the end of a longer word, as after "king'".
-fn ends_inside_word(text: Str) -> Bool {
-  var ending = tokens.visible_chars(text.last_bytes(2 * max_char_bytes))
-  if ending.last() is some(sign) and signs.hides_label(sign) { _ = ending.pop() }
-  ending.last() is some(c) and tokens.is_word_char(c)
 }
 
 fn Parser.is_all_lost(self) -> Bool { @presence.losses.count() == @collation.manuscripts.size }

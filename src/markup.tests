@@ -1,17 +1,5 @@
 import ./helpers { header, mistake_in, recovered }
 
-test "each copy has the common text and its own readings" {
-  expect recovered(`We left {*: Venice | B: old Genoa} in {A, B: early | C:} May.`)
-    == ["We left Venice in early May.", "We left old Genoa in early May.", "We left Venice in May."]
-}
-
-test "what touches a place joins each reading" {
-  expect recovered(`to Cambalu{A: c | B: k | C:}, then`)
-    == ["to Cambaluc, then", "to Cambaluk, then", "to Cambalu, then"]
-  expect recovered(`it ended,{A: ” | BC:} he said`)
-    == ["it ended,” he said", "it ended, he said", "it ended, he said"]
-}
-
 test "punctuation closes up over an omitted word" {
   expect recovered(`the wind {*: blew | B:}, and`)[1] == "the wind, and"
   expect recovered(`he said “{*: very | B:} good”`)[1] == "he said “good”"
@@ -56,19 +44,6 @@ test "lines and paragraphs are kept, but not comments or lines that a copy omits
   expect recovered(body)[1] == "one\ntwo too\n\nfour"
 }
 
-test "a place may be typed over several lines" {
-  expect recovered("to \{A: the\n  sea\n | BC: land\n} at last")
-    == ["to the sea at last", "to land at last", "to land at last"]
-}
-
-test "a comment inside a place isn't part of a reading" {
-  expect recovered("to \{A: the\n  # check | this}\n sea |\n# faint\n BC: no #2}")
-    == ["to the sea", "to no #2", "to no #2"]
-  expect recovered("\{*: no\n\\#2}")[0] == "no #2"
-  expect mistake_in(header + "\{*: x\n# y" + each("}", "\n\nz}"))
-    == "4:1: this place has no closing }"
-}
-
 test "a backslash escapes the markup's characters, and is otherwise text" {
   expect recovered(`\#1 \{a\} | \above/ {*: b\|c: d\\ | B:}`)[0] == `#1 {a} | \above/ b|c: d\`
 }
@@ -86,65 +61,6 @@ test "mistakes in naming the copies" {
   expect mistake_in("@copy A\n@copy A") == "2:1: there's already a copy A"
   expect mistake_in("@copy A\ntext\n@copy B") == "3:1: every @copy has to come before the text"
   expect mistake_in("@copies A") == `1:1: expected @copy; to begin a line of text with @, write \@`
-}
-
-test "mistakes in who has a reading" {
-  expect mistake_in(header + `é {A: x | B: y}`)
-    == `4:3: C has no reading here; if it omits these words, add "| C:"`
-  expect mistake_in(header + `{AB: x | BC: y}`) == "4:1: B has more than one reading here"
-  expect mistake_in(header + `{ABC: x | *: y}`)
-    == "4:1: no surviving copy is left to have the * reading"
-  expect mistake_in(header + `{*: x | D: y}`) == "4:9: there's no copy D"
-  expect mistake_in(header + `{*: x | BB: y}`) == "4:10: B is named twice"
-  expect mistake_in(header + each(`{Venice | B: y}`, `{}`, `{: x}`))
-    == `4:2: a reading begins with its copies and a colon, as in "A B:" or "*:"`
-}
-
-test "a forgotten | doesn't turn a label into words" {
-  expect mistake_in(header + each(`{*: May B: June}`, `{*: May BC:}`, `{B: May *: June}`))
-    == `4:9: expected | before this reading; for a colon in the text, write \:`
-  expect recovered(`{*: item B\: Acre: salt | B:}`)[0] == "item B: Acre: salt"
-}
-
-test "a forgotten | is noticed after a sign, and with a space before the colon" {
-  body = each(`{*: May B : June}`, `{*: May,B: June}`, `{*: May\B: June}`, `{*: JulyB: June}`)
-  expect mistake_in(header + body)
-    == `4:9: expected | before this reading; for a colon in the text, write \:`
-}
-
-test "a forgotten | is noticed after a full stop or an angle bracket" {
-  expect mistake_in(header + each(`{*: left.B: went}`, `{*: ⟨May⟩B: June}`, `{*: <May>B: June}`))
-    == `4:10: expected | before this reading; for a colon in the text, write \:`
-}
-
-test "letters after some of a word's signs are its end, and after others a forgotten |" {
-  ends_word = each("'’\u{2bc}-\u{2010}\u{2011}·()[]".char_list())
-  expect recovered("\{*: sea{ends_word}B: so}")[0] == "sea{ends_word}B: so"
-  for sign in "‘⸗\u{5be}\u{ff0d}⟨⟩<>.,".chars {
-    expect mistake_in(header + "\{*: sea{sign}B: so}").starts_with("4:9: expected |")
-  }
-}
-
-test "no label that's accepted after a | is taken for words when the | is mistyped" {
-  first = "\{*: " + each("May", "May ", "May,", "“May”", "", "May\n")
-  second = each("B", "BC", "B C", "B,C") + each("", " ", "\t", ",") + each(":}", ": June}")
-  expect recovered("{first}|{second}")[1] is "" | "June"
-  slip = each("", " ", "\\", "/", ";", "¦")
-  expect mistake_in(header + first + slip + second).contains("expected |")
-}
-
-test "a word that only ends in a copy's letter may have a colon" {
-  wording = each("sea", "Acre's", "12a", "e\u{301}a", "SEA", "sea-a", "x:y") + each(":", " :", "::")
-  expect parse("@copy a\n@copy s\n@copy A\n\{*: {wording} so}").recover(0) == "{wording} so\n"
-}
-
-test "mistakes in braces" {
-  expect mistake_in(header + each("a \{*: x", "a \{*: x\n\ny}"))
-    == "4:3: this place has no closing }"
-  expect mistake_in(header + `{*: x {*: y}}`)
-    == `4:1: this place has to be closed before the next {`
-  expect mistake_in(header + "A: x | B: y}")
-    == `4:12: this } closes nothing; for a brace in the text, write \}`
 }
 
 test "a gap can't be typed as a reading" {
