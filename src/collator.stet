@@ -1,4 +1,5 @@
 // Gathers what's read from the markup into passages and lines.
+import ./closing_up
 import ./clusters { Piece }
 import ./collation { Absence, Collation, Line, Manuscript, Passage, Reading, has_readings_for }
 import ./marks { Mark }
@@ -69,7 +70,29 @@ pub fn Collator.add_place(edit self, pieces: [Piece]) {
   proved require every piece in pieces { fits(piece, @collation.manuscripts, @presence) }
 
   @end_common_passage()
-  @add_passage(clusters.read(pieces, @absences()))
+  @add_passage(readings_of(pieces, @absences()))
+}
+
+// Returns each manuscript's reading of a cluster.
+fn readings_of(pieces: [Piece], absences: [Absence?]) -> List<Reading> {
+  proved require every manuscript, absence in absences {
+    (absence is not none) == clusters.is_absent(pieces, manuscript)
+  }
+
+  claim result.size == absences.size
+  claim every manuscript, reading in result { reading.absence() == absences[manuscript] }
+
+  texts = List.filled_by(absences.size, manuscript => clusters.text_of(pieces, manuscript))
+  var by_text = Map<Text, Frozen<List<Token>>>()
+  List.filled_by(absences.size, manuscript => {
+    if absences[manuscript] is some(why) { return Reading.absent(why) }
+    text = texts[manuscript] else panic("a copy that's present has a wording at each place")
+    wording = by_text.get_or_insert_by(text, () => {
+      Frozen.of(closing_up.split_over_omissions(text, pieces, texts))
+    })
+
+    Reading.reads(wording)
+  })
 }
 
 fn Collator.end_common_passage(edit self) {

@@ -2,6 +2,7 @@
 import scan
 import unicode
 import ./characters
+import ./closing_up
 import ./clusters { Piece }
 import ./collation { Collation, Manuscript }
 import ./collator { Collator, fits }
@@ -11,7 +12,7 @@ import ./marks { Keyword }
 import ./places
 import ./scanning { blanks, ends_common_text, whitespace }
 import ./stretches
-import ./tokens
+import ./tokens { Token }
 
 type Parser { scanner: scan.Scanner, collator: Collator = Collator() }
 
@@ -70,47 +71,68 @@ fn Parser.read_declaration(edit self) {
 }
 
 fn Parser.read_line(edit self) {
-  @expect_copies()
-  var touches_text = false, touches_mark = false, last_mark = Keyword.lost
-  while @scanner.peek() is some(next) and next != '\n' {
-    closes_up = touches_mark and @is_at_closing_punctuation()
-    if marks.peek(@scanner) is some(mark) {
-      @read_mark(mark)
-      (touches_mark, last_mark) = (true, mark)
-    } else if touches_text and not closes_up {
-      fail @scanner.error(
-        "a {last_mark.subject} can't split a word or its punctuation; mark it at a space"
-      )
-    } else {
-      @read_cluster(closes_up)
-      (touches_text, touches_mark) = (true, false)
-    }
+  claim if succeeds { @collator.passages.is_empty() }
 
-    if not @scanner.eat_while(blanks).is_empty() { (touches_text, touches_mark) = (false, false) }
+  @expect_copies()
+  while @scanner.peek() is some(next) and next != '\n' {
+    @read_unspaced()
+    @scanner.skip_while(blanks)
   }
 
   @collator.end_line()
 }
 
-// Whether the next cluster begins with a sign that belongs to the words before it, and has no word
-// or place.
-fn Parser.is_at_closing_punctuation(self) -> Bool {
-  var ahead = copy @scanner
-  text = scanning.read_text(edit ahead, ends_common_text)
-  touches_place = ahead.peek() == '{' and marks.peek(ahead) is none
-  text.chars.first() is some(',' | '.' | ';' | ':' | '!' | '?' | '”' | '’' | ')' | ']')
-    and not touches_place
-    and not text.chars.any(tokens.is_word_char)
+// Reads the marks and clusters up to the next space or line end.
+fn Parser.read_unspaced(edit self) {
+  var follows_text = false
+  while not @is_at_space() {
+    if marks.peek(@scanner) is some(keyword) {
+      @read_mark(keyword)
+      if not @is_at_cluster() { continue }
+      @read_cluster_after_mark(keyword, follows_text)
+    } else {
+      @read_cluster(tokens.split)
+    }
+
+    follows_text = true
+  }
 }
 
-fn Parser.read_cluster(edit self, closes_up: Bool) {
+// The end of a line or of the text counts as a space.
+fn Parser.is_at_space(self) -> Bool { @scanner.peek_byte() is none | some(' ' | '\n') }
+
+fn Parser.is_at_cluster(self) -> Bool { not @is_at_space() and marks.peek(@scanner) is none }
+
+fn Parser.read_mark(edit self, keyword: Keyword) {
+  mark = marks.read(edit @scanner, keyword, @collator.collation.letters())
+  @collator.follow(mark) catch e {
+    fail match e {
+      losses.Mistake(mistake) => @scanner.error_at(mark.letters_start, mistake.message())
+      stretches.Mistake(mistake) => @scanner.error_at(mark.start, mistake.message())
+    }
+  }
+}
+
+// `follows_text` says whether there's a cluster before the mark too, with no space between.
+fn Parser.read_cluster_after_mark(edit self, keyword: Keyword, follows_text: Bool) {
+  if closing_up.is_at_closing_punctuation(@scanner) {
+    @read_cluster(closing_up.split_after_mark)
+  } else if follows_text {
+    fail @scanner.error(
+      "a {keyword.subject} can't split a word or its punctuation; mark it at a space"
+    )
+  } else {
+    @read_cluster(tokens.split)
+  }
+}
+
+// `split_common` splits the cluster into tokens if it has no place.
+fn Parser.read_cluster(edit self, split_common: fn(Str) -> List<Token>) {
   @expect_present_copy()
   start = @scanner.offset()
   pieces = @read_pieces()
   if clusters.common_text(pieces) is some(text) {
-    var wording = tokens.split(text)
-    if closes_up { wording[0].close_up_left() }
-    @collator.add_common(wording)
+    @collator.add_common(split_common(text))
   } else {
     @collator.add_place(pieces)
   }
@@ -137,28 +159,17 @@ fn Parser.read_pieces(edit self) -> List<Piece> {
   }
 
   var pieces = List<Piece>()
-  while @scanner.peek_byte() is some(next) and not whitespace.has(next) {
-    match next {
-      '{' if marks.peek(@scanner) is not none => break
-      '{' => pieces.push(
+  while @is_at_cluster() {
+    match @scanner.peek_byte() {
+      some('{') => pieces.push(
         :place(places.read(edit @scanner, @collator.collation.letters(), @collator.presence))
       )
-      '}' => fail @scanner.error(`this } closes nothing; for a brace in the text, write \}`)
+      some('}') => fail @scanner.error(`this } closes nothing; for a brace in the text, write \}`)
       else => pieces.push(:common(scanning.read_text(edit @scanner, ends_common_text)))
     }
   }
 
   pieces
-}
-
-fn Parser.read_mark(edit self, keyword: Keyword) {
-  mark = marks.read(edit @scanner, keyword, @collator.collation.letters())
-  @collator.follow(mark) catch e {
-    fail match e {
-      losses.Mistake(mistake) => @scanner.error_at(mark.letters_start, mistake.message())
-      stretches.Mistake(mistake) => @scanner.error_at(mark.start, mistake.message())
-    }
-  }
 }
 
 fn Parser.refuse_unclosed_stretch(self) {

@@ -24,6 +24,10 @@ pub fn Token.close_up_right(edit self) {
 
 pub fn has_word(tokens: [Token]) -> Bool { tokens.any(token => token.is_word()) }
 
+// The same for text that isn't split yet, except that a mark that can't be seen counts as a word
+// here even by itself.
+pub fn text_has_word(text: Str) -> Bool { text.chars.any(is_word_char) }
+
 // Two tokens with the same key are, to a reader, occurrences of the same word.
 fn Token.key(self) -> Text { unicode.fold_simple(unicode.nfc(@as_seen())) }
 
@@ -169,16 +173,7 @@ fn reach(word: [Char], beyond: [Char], partner_ahead: fn(Char) -> Char?) -> Size
   size
 }
 
-// Whether two words or numbers could become one if the wording touched its neighbors on these
-// sides, as with "-road" or ",000" on the left, and "sea-" on the right.
-pub fn could_join_words(wording: Str, touches_left: Bool, touches_right: Bool) -> Bool {
-  left = if touches_left { "" } else { " " }
-  right = if touches_right { "" } else { " " }
-  apart = count_words(wording) + 2
-  ["x", "0"].any(neighbor => count_words("{neighbor}{left}{wording}{right}{neighbor}") < apart)
-}
-
-fn count_words(text: Str) -> Size { find_words(visible_chars(text)).size }
+pub fn count_words(text: Str) -> Size { find_words(visible_chars(text)).size }
 
 // The only separator in `wording` is the plain space.
 pub fn split(wording: Str) -> List<Token> { wording.words().list().flat_map(split_unspaced) }
