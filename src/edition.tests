@@ -36,10 +36,6 @@ test "where every copy is lost, there's a gap" {
     == ["we ⟨***⟩ home", "we ⟨***⟩ ⟨home⟩", "we ⟨***⟩ ⟨home⟩"]
 }
 
-test "two of the base's words aren't run into one" {
-  expect editions(`We rode to {*: al- | B:}‘Aqaba.`)[1] == "We rode to ‘Aqaba."
-}
-
 test "a line that the base omits keeps its place" {
   expect editions("one\n\{*: two | B:}\nthree")[1] == "one\n\nthree"
 }

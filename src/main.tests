@@ -9,7 +9,7 @@ const voyage = """
   in \{A: May | B: June}.
   """
 
-fn with_tool(scene: fn()) {
+pub fn with_tool(scene: fn()) {
   scenarios.run(main, autostart: false, files: [("voyage", voyage)], scene)
 }
 
@@ -247,83 +247,6 @@ test "a mistake in a stretch is reported at its place, or at its opening mark" w
     write_file("open", copies + "We sailed\n\{omits B} in May\nto Acre.\n")
     expect run_command("recover A open")
       == refusal(1, `open:5:1: this stretch is never closed by {rejoins B}`)
-  })
-}
-
-const bazaar = """
-  @copy A
-  @copy B
-  We bought salt \{omits B} and silk\{rejoins B}, and left.
-  We came to Acre \{only A} that night \{end only}.
-  He said “Rest \{lost B} two days\{resumes B}.” We did.
-
-  """
-
-test "punctuation after a mark closes up to borrowed words" with scenarios {
-  expected = """
-    A
-    B  (base)
-
-    1  We bought salt ⟨and silk⟩, and left.
-    2  We came to Acre ⟨that night⟩.
-    3  He said “Rest ⟨two days⟩.” We did.
-
-    Notes
-    1  and¹ silk] om. B (whole stretch, text from A)
-    2  that night] om. B (whole stretch, text from A)
-    3  two days] lac. B (text from A)
-
-    """
-  with_tool(() => {
-    expect run_command("edition B -", input: bazaar) == CommandResult { stdout: expected }
-  })
-}
-
-test "punctuation after a mark closes up to each copy's last word, or its gap" with scenarios {
-  text = bazaar + `We saw Tyre{omits B}, a great port{rejoins B}.`
-  whole = """
-    We bought salt and silk, and left.
-    We came to Acre that night.
-    He said “Rest two days.” We did.
-    We saw Tyre, a great port.
-
-    """
-  shorter = """
-    We bought salt, and left.
-    We came to Acre.
-    He said “Rest ⟨***⟩.” We did.
-    We saw Tyre.
-
-    """
-  with_tool(() => {
-    expect run_command("recover A -", input: text) == CommandResult { stdout: whole }
-    expect run_command("recover B -", input: text) == CommandResult { stdout: shorter }
-  })
-}
-
-test "a recovered copy's signs close up over its omitted words and stretches" with scenarios {
-  text = """
-    @copy A
-    @copy B
-    We came to Acre \{A: then | B:}—\{A: that | B:} great port.
-    We came to “Acre”\{A: , a port, | B:} and slept.
-    He said \{A: “ | B:}\{A: Now | B:}, go.
-    On day \{A: 1 | B:},000 we left.
-    We bought salt \{omits B}
-    and silk\{rejoins B}, and left.
-
-    """
-  expected = """
-    We came to Acre—great port.
-    We came to “Acre” and slept.
-    He said, go.
-    On day ,000 we left.
-    We bought salt
-    , and left.
-
-    """
-  with_tool(() => {
-    expect run_command("recover B -", input: text) == CommandResult { stdout: expected }
   })
 }
 

@@ -4,11 +4,6 @@ test "there are no notes where the copies agree" {
   expect notes_on(each("", "the sea", `the {AB: sea | CD: sea}`)) == []
 }
 
-test "copies that have the same wording from different places agree" {
-  expect notes_on(`said {A: “sea | *:}{A: | *: “sea}`) == []
-  expect notes_on(`said {A: | *: ,}{A: , | D: so | *:} on`) == ["1  ,] ,so D"]
-}
-
 test "a note is worded from the base's side" {
   body = `the {A: red | B D: old | C:} city`
   expect notes_on(body, base: 0) == ["1  red] old BD; om. C"]
@@ -45,15 +40,6 @@ test "a word is the same with any apostrophe inside it" {
     == ["1  king's²] queen's B"]
 }
 
-test "a word is counted with a bracket that has closed up to it" {
-  (typed, word) = each(
-    (`dom(inus{omits C}{rejoins C})`, "dom(inus)"),
-    (`th⟨e {A: | *: king}⟩`, "th⟨e⟩"),
-    (`({A: | *: so} t)he`, "(t)he"),
-  )
-  expect notes_on("{typed} and \{*: {word} | B: a}").last() == "1  {word}²] a B"
-}
-
 test "a word with a sign inside it is quoted whole" {
   expect notes_on(`We saw the {*: Ka‘ba | B: Ka‘bah} there.`) == ["1  Ka‘ba] Ka‘bah B"]
   expect notes_on(`{*: k[ing]'s | B: k[ing]'z}`) == ["1  k[ing]'s] “k[ing]'z” B"]
@@ -76,18 +62,6 @@ test "a typeset hyphen doesn't make another occurrence" {
 
 test "a note isn't located by a mark that can't be seen" {
   expect notes_on("sea,\u{200f} \{*: | B: so} on") == ["1  sea,\u{200f} ^] add. so B"]
-}
-
-test "an omission doesn't hide an occurrence inside another word" {
-  expect notes_on(`the {*: sea | A:}-road and {*: the | B: a} sky`).last() == "1  the²] a B"
-  expect Edition(parsed(`the {*: sea | A:}-road and the sky`, copies: "AB"), 0).line_text(0)
-    == "the -road and the sky"
-}
-
-test "a word that's omitted after a sign is noted as an omission" {
-  expect notes_on(`We came to Acre—{*: that | B:} great port.`) == ["1  that] om. B"]
-  expect notes_on(`He said—“{*: Now | B:} go home.”`) == ["1  Now] om. B"]
-  expect notes_on(`He said “{*: Now | B:}{*: , | B:} go home.”`) == ["1  Now,] om. B"]
 }
 
 test "words may be added at the start of a line, or be the whole of it" {

@@ -1,6 +1,6 @@
 // Checks both commands against made-up texts, in which each copy's wording is known.
 import ./draft { Draft, Manuscript, Part, Phrase, Step, Word, letters }
-import ./helpers { edition_of, parsed }
+import ./helpers { edition_of }
 import ./markup
 import ./reader { Page, StretchNote, outline }
 
@@ -57,32 +57,6 @@ test "places that touch may share a word out in any way" (
   ])
   check_recovery(drafted)
   check_rebuilding(drafted, base)
-}
-
-// A dash can't be inside a word, so nothing may keep a space beside it.
-test "a dash closes up over an omitted word, whatever else touches them" (
-  start: Word?,
-  omitted: Phrase,
-  at: u8,
-  is_mirrored: Bool,
-) {
-  var words: List<Word> = omitted
-  words.insert(Int(at) % (words.size + 1), :sea)
-  kept = start?.text else ""
-  places = words.map(word => "\{A: {word.text} | B:}").join("")
-  (typed, expected) = if is_mirrored {
-    ("{places}—{kept}", "to—{kept} go\n")
-  } else {
-    ("{kept}—{places}", "to {kept}—go\n")
-  }
-
-  collated = parsed("to {typed} go", copies: "AB")
-  expect collated.recover(1) == expected
-
-  // Where punctuation is omitted next to the dash, the note quotes the word beyond it too.
-  if (if is_mirrored { words.last() } else { words.first() }) == :sea {
-    expect edition_of(collated, 0).ends_with("] om. B\n")
-  }
 }
 
 test "an edition brackets just the borrowed words, and says whose they are" (

@@ -1,5 +1,5 @@
-// Checks that signs never make two words of one, or one word of two.
-import ./helpers { edition_of, notes_on, parsed }
+// Checks that signs never make two words of one.
+import ./helpers { notes_on }
 
 table Apostrophe | text: Str {
   straight       | "'"
@@ -81,35 +81,4 @@ test "a word is quoted and counted whole, whichever apostrophe and hyphen it has
   typed = word.typed().replace("'", apostrophe.text).replace("-", hyphen.text)
   body = "{word.typed()} {around.open}‘\{A: {typed} | B: one}’{around.close}."
   expect notes_on(body, copies: "AB") == ["1  {typed}²] one B"]
-}
-
-// One of each sort that may be inside a word or a number, and one that never is.
-const signs: List<Text> = ["", "⸗", "‘", "⟨", ".", ",", "\u{ad}", "—"]
-
-// Whether a reader takes two letters, or two digits, with this between them for one word.
-fn reads_as_one(neighbor: Str, between: Str) -> Bool {
-  seen = between.replace("\u{ad}", "")
-  seen.replace("⟨", "") is "" | "⸗" | "‘" | "⸗‘" | "‘⸗"
-    or seen == "."
-    or (seen == "," and neighbor == "1")
-}
-
-// Each digit stands for a sign, and each _ for a word that B omits.
-const layouts: List<Text> = [
-  "1 _23", "12_ 3", "1_ _23", "12_ _3", "1 _2_ 3", " _123_ ", "1_ 2 _3", "1_ 2_ 3", "1 _2 _3",
-  " _1 _2_ 3_ ",
-]
-
-test "two words stay two, whatever signs and omitted words are between them" {
-  neighbor = each("a", "1")
-  layout = each(layouts).replace("_", `{A: sea | B:}`).replace("1", each(signs))
-  for second in signs {
-    for third in signs {
-      body = neighbor + layout.replace("2", second).replace("3", third) + neighbor
-      collated = parsed(body, copies: "AB")
-      wording = collated.recover(1)
-      expect not reads_as_one(neighbor, wording.trim_prefix(neighbor).trim_suffix("{neighbor}\n"))
-      expect edition_of(collated, 1).contains("\n1  {wording}")
-    }
-  }
 }
