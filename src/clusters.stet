@@ -6,6 +6,8 @@ pub type Piece = common(Text) | place(List<Text?>)
 
 // Returns the cluster's text if it has no place, and so is the same for every copy that's present.
 pub fn common_text(pieces: [Piece]) -> Text? {
+  claim (result is none) == any piece in pieces { piece is :place(_) }
+
   var whole = ""
   for piece in pieces {
     :common(text) = piece else return none

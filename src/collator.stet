@@ -67,6 +67,7 @@ pub spec fn fits(piece: Piece, manuscripts: [Manuscript], presence: Presence) ->
 
 // Adds a cluster that has a place.
 pub fn Collator.add_place(edit self, pieces: [Piece]) {
+  proved require any piece in pieces { piece is :place(_) }
   proved require every piece in pieces { fits(piece, @collation.manuscripts, @presence) }
 
   @end_common_passage()
