@@ -101,7 +101,9 @@ fn Parser.read_unspaced(edit self) {
 // The end of a line or of the text counts as a space.
 fn Parser.is_at_space(self) -> Bool { @scanner.peek_byte() is none | some(' ' | '\n') }
 
-fn Parser.is_at_cluster(self) -> Bool { not @is_at_space() and marks.peek(@scanner) is none }
+fn Parser.is_at_cluster(self) -> Bool {
+  if @scanner.peek_byte() == '{' { marks.peek(@scanner) is none } else { not @is_at_space() }
+}
 
 fn Parser.read_mark(edit self, keyword: Keyword) {
   mark = marks.read(edit @scanner, keyword, @collator.collation.letters())

@@ -71,6 +71,7 @@ fn Token.as_seen(self) -> Text {
 
 // Defined by what it leaves out, so that accents and a font's private signs count as letters.
 pub fn is_word_char(c: Char) -> Bool {
+  if c is 'a'..='z' | 'A'..='Z' { return true }  // This only saves looking in Unicode's table.
   not c.is_space() and not unicode.is_punctuation_or_symbol(c)
 }
 
