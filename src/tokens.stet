@@ -177,7 +177,11 @@ fn reach(word: [Char], beyond: [Char], partner_ahead: fn(Char) -> Char?) -> Size
 pub fn count_words(text: Str) -> Size { find_words(visible_chars(text)).size }
 
 // The only separator in `wording` is the plain space.
-pub fn split(wording: Str) -> List<Token> { wording.words().list().flat_map(split_unspaced) }
+pub fn split(wording: Str) -> List<Token> {
+  var tokens = List<Token>()
+  for text in wording.words() { tokens.append(split_unspaced(text)) }
+  tokens
+}
 
 // What can't be seen stays with the token that it touches.
 fn split_unspaced(text: Str) -> List<Token> {
