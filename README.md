@@ -1,17 +1,20 @@
 # variants
 
-Reads one text in which the differences among several handwritten copies are marked. It recovers any
-copy's wording, or prints an edition based on one copy, with line-numbered notes on the others.
+This program is for an editor who is comparing several handwritten copies of one text. She types the
+text once, and marks where the copies differ and where their pages are lost. The program then prints an
+edition based on the copy that she chooses, with line-numbered notes on the others. It can also recover
+the wording of any one copy.
 
-    variants recover LETTER FILE
-    variants edition LETTER FILE [--lines N-M]
+It's proved that each copy has one reading at each place, that the notes cover every disagreement, and
+that a lost copy is never counted as agreeing or omitting. Reading the markup and printing the edition
+are only tested. The last section gives the details.
 
-Build it with `stet release -o out/variants`. FILE is UTF-8, and `-` is standard input. The exit code
-is 1 for a mistake in the text, 2 for one in the command or a file that can't be read, and 3 if
-output was lost.
+## Printing an edition
+Build the program from the project's top folder:
 
-## An example
-This is examples/voyage.txt:
+    stet release -o out/variants
+
+The file examples/voyage.txt has a text with three copies:
 
     # Lines that begin with # are comments.
     @copy A Venice
@@ -23,14 +26,7 @@ This is examples/voyage.txt:
     At Acre we bought {A: salt, silk and two camels | B: nothing}
     and rested {A: there | B:}. {resumes C} Then we rode to Cambalu{*: c | B: k}.
 
-`variants recover C examples/voyage.txt` prints:
-
-    We left the port with the fleet in May,
-    and the wind was very fair.
-    ⟨***⟩
-    Then we rode to Cambaluc.
-
-`variants edition A examples/voyage.txt` prints:
+To print an edition based on copy A, run `out/variants edition A examples/voyage.txt`:
 
     A  Venice (base)
     B  Paris
@@ -49,6 +45,24 @@ This is examples/voyage.txt:
     3    salt … camels] nothing B; lac. C
     4    there] om. B; lac. C
     4    Cambaluc] Cambaluk B
+
+The first note says that B has "a" in place of the second "the" on line 1. The one on lines 3–4 says that
+C's pages are lost there.
+
+To get back what copy C says, run `out/variants recover C examples/voyage.txt`:
+
+    We left the port with the fleet in May,
+    and the wind was very fair.
+    ⟨***⟩
+    Then we rode to Cambaluc.
+
+The two commands have these forms:
+
+    out/variants edition LETTER FILE [--lines N-M]
+    out/variants recover LETTER FILE
+
+FILE is in UTF-8, and `-` stands for standard input. The exit code is 1 for a mistake in the text, 2 for
+a mistake in the command or a file that can't be read, and 3 if output was lost.
 
 ## Marking the text
 - `@copy A Venice` names a copy by one letter, with a description if you like. These lines come first.
@@ -103,7 +117,7 @@ variants inside it as usual. This is examples/desert.txt:
     {rejoins V}
     Then he comes to a river. {only Z L} It is {*: wide | L: very wide}. {end only}
 
-After the list of copies, `variants edition F examples/desert.txt` prints:
+After the list of copies, `out/variants edition F examples/desert.txt` prints:
 
     1  He rides seven days along a dull road.
     2  For three days he finds no water, and what there is
@@ -138,7 +152,7 @@ first, then stretches in the order of their first copies, then disagreements.
 
 ## Printing just some lines
 `--lines 40-60` prints an *extract* of the edition, from line 40 through line 60, and `--lines 40`
-prints that line alone. `variants edition A examples/voyage.txt --lines 4` prints:
+prints that line alone. `out/variants edition A examples/voyage.txt --lines 4` prints:
 
     A  Venice (base)
     B  Paris
@@ -219,29 +233,19 @@ omitting a stretch. These rules are proved:
 
 The proofs leave out how the text is read, and how an edition or an extract is printed. So these are
 only tested:
-- **Reading:** the command line and its range, following the marks through the text, and getting each
-  reading's words from the markup.
-- **Words:** where each begins and ends, which count as the same, and which signs close up to their
-  neighbors. So it's only tested that a note counts and quotes whole words, that closing up never makes
-  one word of two, and that no copy's own wording prints `⟨***⟩`.
-- **Printing:** each line's number and words, the ⟨ ⟩, and all of a note as it's written out: its line
-  numbers, the words that it quotes, the numbers on them, its readings and its letters.
-- **The rest:** keeping notes few and short, giving each just once, the order of notes that begin
-  together, and that the program finishes without crashing.
+- **Reading.** This covers the command line and its range, following the marks through the text, and
+  getting each reading's words from the markup.
+- **Words.** This covers where each begins and ends, which count as the same, and which signs close up
+  to their neighbors. So it's only tested that a note counts and quotes whole words, that closing up
+  never makes one word of two, and that no copy's own wording prints `⟨***⟩`.
+- **Printing.** This covers each line's number and words, the ⟨ ⟩, and all of a note as it's written
+  out: its line numbers, the words that it quotes, the numbers on them, its readings and its letters.
+- **The rest.** It's only tested that notes are few and short, that each is given once, that those that
+  begin together are in order, and that the program finishes without crashing.
 
-The tests make up texts of three copies, with commas, semicolons, full stops, quotation marks, hyphens,
-dashes, apostrophes, carets, dots, angle brackets, places inside words, places that touch, losses,
-overlapping stretches, punctuation after marks, and paragraphs. Each recovered copy has to match to the
-last space. A separate reader, with only the printed edition, has to rebuild each copy's words and
-signs on their lines, and its gaps, to say whose every printed word is, and to find just the runs that
-each copy omits. It doesn't rebuild the spacing beside a sign. Readings with square brackets or
-superscripts are only tested by examples, and "Limits" lists the rare notes that they let be read in
-two ways. A note on a disagreement that names both an omitting copy and a lost one takes four copies,
-so only examples test how it's printed.
+Besides examples, the tests make up texts of three copies. Each recovered copy has to match to the last
+space, and each extract has to match what's cut from the whole edition. A separate reader has to rebuild
+every copy from the printed edition alone, apart from the spacing beside signs. It isn't given
+readings with square brackets or superscripts, or notes that take four copies.
 
-Other tests build words from every kind of apostrophe, hyphen and bracket, put mixes of signs and
-omitted words between two words, and part the signs of `⟨***⟩` by places, stretches and losses.
-
-Extracts of made-up texts have to match, to the last space, what a separate test cuts out of the whole
-printed edition. A line that's printed alone has to have a note naming each copy whose words there
-differ.
+`stet prove` checks the proofs, and `stet test --scripts` runs the tests.
